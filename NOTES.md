@@ -1,0 +1,18 @@
+# Notes
+
+## Open questions
+- Should a story ever leave the store? SPEC.md speaks only of scores that change, so none does.
+- Should a story carry a title or a link? SPEC.md names only its number, publication time and
+  score, so the aggregator keeps the rest under the story's number.
+- Who wins a tie? SPEC.md says "settled by story number". Here the lower number comes first.
+
+## Rules that must always hold
+1. No story outranks one held in a page above it.
+2. Every answer is what I'd get by sorting the whole window, with ties settled by story number.
+3. A kill or a power cut never drops or duplicates a story. A change is made whole or not at all,
+   and once it's reported as done, it stays.
+4. No branch stays lopsided, whatever order the stories arrive in, so a query reads few pages, and
+   says how many.
+5. A rebuild never writes over a page that's still in use, and no page is lost.
+6. Votes that arrive at the same time all count.
+7. A damaged page is reported, and never turned into an answer.
