@@ -1,0 +1,114 @@
+import io
+import system { FakeDisk }
+
+with Fs, Disk, FileInfo, FileControl = FakeDisk.new()
+
+// These tests keep one number in each page. The roots are a count, and then the pages.
+fn add_one_and_append(value: Int) -> io.Error? {
+  var (pager, roots) = open("db", :changing)
+  var pages = List.filled_by(roots.next(), _ => Int(roots.next_page()))
+  for number in pages {
+    var words = pager.read(number, :index)
+    pager.write(number, :index, [words.next() + 1])
+  }
+
+  added = pager.allocate()
+  pager.write(added, :index, [value])
+  pages.push(added)
+  pager.commit([pages.size].list() + pages)
+}
+
+fn stored_values() -> List<Int> {
+  var (pager, roots) = open("db", :reading)
+  List.filled_by(roots.next(), _ => {
+    var words = pager.read(roots.next_page(), :index)
+    words.next()
+  })
+}
+
+fn start_with_two_pages() {
+  create("db", [0])
+  for value in [10, 20] { expect add_one_and_append(value) is none }
+}
+
+test "a commit is read back, and leaves no journal" {
+  start_with_two_pages()
+  expect stored_values() == [11, 20]
+  expect Fs.files.keys() == ["db/pages"]
+}
+
+test "a store has to be created, and only once" {
+  expect stored_values() fails Refusal.no_store
+  start_with_two_pages()
+  expect create("db", [0]) fails Refusal.store_exists
+  expect stored_values() == [11, 20]
+}
+
+test "a transaction that isn't committed changes nothing, and its pages are cut off" {
+  start_with_two_pages()
+  var (pager, _) = open("db", :changing)
+  pager.write(1, :index, [99])
+  for _ in 0..3 { pager.write(pager.allocate(), :index, [99]) }
+  _ = take pager
+  expect stored_values() == [11, 20]
+  expect add_one_and_append(30) is none
+  expect Fs.files["db/pages"].size == 4 * page.size
+}
+
+test "a power cut at any step leaves the old pages or the new ones" {
+  start_with_two_pages()
+  Disk.power_loss_after = each(0..16)
+  is_confirmed = {
+    _ = add_one_and_append(30)
+    true
+  } catch _ {
+    false
+  }
+
+  Disk.restart(each(0..8))
+
+  survived = stored_values()
+  expect survived == [12, 21, 30] or (survived == [11, 20] and not is_confirmed)
+  expect add_one_and_append(40) is none
+  expect stored_values() == survived.map(value => value + 1) + [40]
+}
+
+// Leaves a change that's in the journal, and not yet in the file of pages.
+fn leave_a_journal() {
+  start_with_two_pages()
+  var (pager, _) = open("db", :changing)
+  pager.write(2, :index, [77])
+  pager.journaled[0] = seal_header(pager.page_count, [2, 1, 2])
+  journal.save("db", pager.journaled)
+}
+
+test "a reader sees an unfinished change, and the next writer finishes it" {
+  leave_a_journal()
+  expect stored_values() == [11, 77] and Fs.files.has("db/journal")
+  expect add_one_and_append(30) is none
+  expect stored_values() == [12, 78, 30] and not Fs.files.has("db/journal")
+}
+
+test "a journal that's damaged or cut short is reported, and never copied" {
+  leave_a_journal()
+  before = copy Fs.files["db/pages"]
+  match each(0..4) {
+    0 => Fs.files["db/journal"][100] ^= 1
+    1 => Fs.files["db/journal"].truncate(page.size)
+    2 => Fs.files["db/journal"].truncate(page.size + 1)
+    else => Fs.files["db/journal"].clear()
+  }
+
+  expect stored_values() fails journal.DamagedJournal {}
+  expect add_one_and_append(30) fails journal.DamagedJournal {}
+  expect Fs.files["db/pages"] == before
+}
+
+test "a file that's cut short, or from another version, is refused" {
+  start_with_two_pages()
+  Fs.files["db/pages"].truncate(2 * page.size + 5)
+  expect stored_values() fails Damaged { page: 2, problem: :cut_short }
+  expect add_one_and_append(30) fails Damaged { page: 2, problem: :cut_short }
+  Fs.files["db/pages"] = page.seal(0, :header, [2])
+  expect stored_values() fails Refusal.unknown_format(2)
+}
