@@ -1,5 +1,6 @@
 // One transaction on a store's file of pages. Page 0 is the header, which says how many pages there
-// are, and ends with the *roots*: words of the caller's that lead to all the other pages.
+// are and where the spare ones are listed. It ends with the *roots*: words of the caller's that
+// lead to all the pages in use.
 //
 // A page that the last commit doesn't use is written straight to the file, since nothing leads to
 // it yet. Every other write waits in memory, and goes through the journal.
@@ -8,6 +9,7 @@ import ./journal
 import ./page { Damaged, Kind, PageNumber, Words }
 
 const format_version = 1
+const max_listed = page.max_words - 2
 
 pub type Access = reading | changing
 
@@ -16,16 +18,19 @@ pub type Refusal = no_store | store_exists | unknown_format(Int)
 pub type Pager {
   folder: Path,
   file: io.File,
-  journaled: journal.Images,       // These take the place of what the file has.
-  fresh: Set<PageNumber> = Set(),  // the pages that this transaction allocated
+  journaled: journal.Images,        // These take the place of what the file has.
+  fresh: Set<PageNumber> = Set(),   // the pages that this transaction allocated
+  reusable: List<PageNumber> = [],  // spare pages that the last commit doesn't use either
+  released: List<PageNumber> = [],  // These can't be reused until this transaction has committed.
+  next_spare_list: PageNumber = 0,  // the first list that hasn't been read, or 0 if there's none
   pub readonly page_count: PageNumber = 1,
   pub readonly pages_read: Int = 0,
 }
 
 fn pages_path(folder: Path) -> Path { "{folder}/pages" }
 
-fn seal_header(page_count: PageNumber, roots: [Int]) -> List<u8> {
-  var words: List<Int> = [format_version, page_count]
+fn seal_header(page_count: PageNumber, spare_list: PageNumber, roots: [Int]) -> List<u8> {
+  var words: List<Int> = [format_version, page_count, spare_list]
   words.extend(roots)
   page.seal(0, :header, words)
 }
@@ -35,7 +40,7 @@ pub fn create(folder: Path, roots: [Int]) {
 
   // A journal that was left behind would be copied over the new store.
   if io.exists(journal.path_in(folder)) { fail Refusal.store_exists }
-  io.save_new(pages_path(folder), seal_header(1, roots)) catch io.Error { reason: :exists, .. } {
+  io.save_new(pages_path(folder), seal_header(1, 0, roots)) catch io.Error { reason: :exists, .. } {
     fail Refusal.store_exists
   }
 }
@@ -54,6 +59,7 @@ pub fn open(folder: Path, access: Access) -> (Pager, Words) {
   version = header.next()
   if version != format_version { fail Refusal.unknown_format(version) }
   pager.page_count = header.next_page()
+  pager.next_spare_list = header.next_page()
   if access is :changing { pager.drop_abandoned_pages() }
   (pager, header)
 }
@@ -89,12 +95,58 @@ pub fn Pager.read(edit self, number: PageNumber, kind: Kind) -> Words {
   page.unseal(number, kind, image)
 }
 
-// Returns a page that isn't in use. The caller has to write it before the commit.
+// Returns a spare page, or else a new one. The caller has to write it or release it.
 pub fn Pager.allocate(edit self) -> PageNumber {
-  number = @page_count
-  @page_count += 1
+  while @reusable.is_empty() and @next_spare_list != 0 { @read_spare_list() }
+  number = @reusable.pop() else {
+    @page_count += 1
+    @page_count - 1
+  }
+
   @fresh.add(number)
   number
+}
+
+// Makes a page spare. The caller mustn't have written it in this transaction.
+pub fn Pager.release(edit self, number: PageNumber) {
+  // Until the commit, a crash has to find the old contents of every page that was in use.
+  claim if not (old @fresh).has(number) { @reusable == old @reusable }
+
+  if @fresh.has(number) { @reusable.push(number) } else { @released.push(number) }
+}
+
+// The spare pages are listed in a chain of pages. Each has the next one's number, a count, and that
+// many page numbers. The pages of the chain are spare too, once they've been read.
+fn Pager.read_spare_list(edit self) {
+  list = @next_spare_list
+  var words = @read(list, :spare_list)
+  if @released.has(list) { fail words.damaged(:malformed) }
+  @next_spare_list = words.next_page()
+  for _ in 0..words.next_between(0, max_listed) {
+    @reusable.push(words.next_between(1, @page_count - 1))
+  }
+
+  @released.push(list)
+}
+
+fn Pager.write_spare_lists(edit self) {
+  // A page that was added and then released would leave a hole in the file, or the file too short.
+  for number in copy @reusable {
+    if @fresh.has(number) { @write(number, :spare_list, []) }
+  }
+
+  for group in (@reusable.take() + @released.take()).chunks(max_listed + 1) {
+    var words: List<Int> = [@next_spare_list, group.size - 1]
+    for number in group[1..] { words.push(number) }
+    @write(group[0], :spare_list, words)
+    @next_spare_list = group[0]
+  }
+}
+
+// Reads the whole chain, and returns every spare page.
+pub fn Pager.spare_pages(edit self) -> List<PageNumber> {
+  while @next_spare_list != 0 { @read_spare_list() }
+  @reusable + @released
 }
 
 pub fn Pager.write(edit self, number: PageNumber, kind: Kind, words: [Int]) {
@@ -114,9 +166,11 @@ pub fn Pager.commit(edit self, roots: [Int]) -> io.Error? {
   claim before journal.finish(_, _, _) { journal.save returned _ }
   claim if succeeds { journal.save returned _ }
 
+  @write_spare_lists()
+
   // The journal mustn't lead to a page that a power cut could still take away.
   if not @fresh.is_empty() { @file.sync() }
-  @journaled[0] = seal_header(@page_count, roots)
+  @journaled[0] = seal_header(@page_count, @next_spare_list, roots)
   journal.save(@folder, @journaled)
   journal.finish(@folder, @journaled, @file) catch cause { return cause }
   none

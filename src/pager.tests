@@ -78,7 +78,7 @@ fn leave_a_journal() {
   start_with_two_pages()
   var (pager, _) = open("db", :changing)
   pager.write(2, :index, [77])
-  pager.journaled[0] = seal_header(pager.page_count, [2, 1, 2])
+  pager.journaled[0] = seal_header(pager.page_count, 0, [2, 1, 2])
   journal.save("db", pager.journaled)
 }
 
@@ -111,4 +111,61 @@ test "a file that's cut short, or from another version, is refused" {
   expect add_one_and_append(30) fails Damaged { page: 2, problem: :cut_short }
   Fs.files["db/pages"] = page.seal(0, :header, [2])
   expect stored_values() fails Refusal.unknown_format(2)
+}
+
+// Moves each value to another page, as a rebuild does.
+fn move_every_page() -> io.Error? {
+  var (pager, roots) = open("db", :changing)
+  pages = List.filled_by(roots.next(), _ => roots.next_page())
+  var moved: List<Int> = [pages.size]
+  for number in pages {
+    var words = pager.read(number, :index)
+    pager.release(number)
+    spare = pager.allocate()
+    expect not pages.has(spare)
+    pager.write(spare, :index, [words.next()])
+    moved.push(spare)
+  }
+
+  pager.commit(moved)
+}
+
+fn spare_and_total() -> (List<PageNumber>, Int) {
+  var (pager, _) = open("db", :reading)
+  (pager.spare_pages().sorted(), pager.page_count)
+}
+
+test "released pages are reused by later transactions, so the file stops growing" {
+  start_with_two_pages()
+  for _ in 0..20 { expect move_every_page() is none }
+  expect stored_values() == [11, 20]
+  (spare, total) = spare_and_total()
+  expect spare.size == 3 and total == 6
+}
+
+test "a power cut while pages are reused loses no value and no page" {
+  start_with_two_pages()
+  for _ in 0..3 { expect move_every_page() is none }
+  Disk.power_loss_after = each(0..16)
+  _ = move_every_page() catch _ {}
+  Disk.restart(each(0..8))
+  expect stored_values() == [11, 20]
+  (spare, total) = spare_and_total()
+  expect spare.size == total - 3
+}
+
+test "more spare pages than one list holds are all kept, and all reused" {
+  create("db", [0])
+  count = each(max_listed + 1, max_listed + 2, 2 * max_listed + 5)
+  var (first, _) = open("db", :changing)
+  for number in List.filled_by(count, _ => first.allocate()) { first.release(number) }
+  expect first.commit([0]) is none
+  _ = take first
+  expect spare_and_total() == (List.filled_by(count, at => PageNumber(at + 1)), count + 1)
+
+  // Only the pages that hold the lists have to wait for the commit.
+  var (second, _) = open("db", :changing)
+  reusable = count - count.ceil_div(max_listed + 1)
+  expect Set.of(List.filled_by(reusable, _ => second.allocate())).size == reusable
+  expect second.page_count == count + 1 and second.allocate() == count + 1
 }
