@@ -26,6 +26,7 @@ pub table Problem | message: Str {
   bad_checksum    | "its checksum is wrong"
   misplaced       | "it belongs somewhere else"
   malformed       | "it holds an impossible value"
+  out_of_order    | "its contents are out of order"
 }
 
 pub data Damaged { page: PageNumber, problem: Problem }
