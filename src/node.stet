@@ -1,5 +1,6 @@
 // One page of the tree. It holds the best stories of a stretch of time, and divides the rest of
 // that stretch among its branches, by publication.
+import ./cache { Paged }
 import ./page { PageNumber, Words }
 import ./story { Key, Story }
 
@@ -48,6 +49,11 @@ pub fn Node.leaf(story: Story) -> Node { Node { stories: [story] } }
 
 // Returns how many stories are in this page and below it.
 pub fn Node.count(self) -> Int { @stories.size + @links.sum(link => link.count) }
+
+// Returns whether this is the page that the link describes.
+pub fn Node.matches(self, link: Link) -> Bool {
+  @stories.first() == link.best and @count() == link.count
+}
 
 pub fn Node.weakest(self) -> Story {
   require not @stories.is_empty()
@@ -104,19 +110,23 @@ pub fn Node.relink(edit self, at: Int, link: Link?) {
 // A page is two counts, then three words for each story, and then seven for each link.
 expect 2 + 3 * max_stories + 7 * max_links <= page.max_words
 
-pub fn Node.words(self) -> List<Int> {
-  var words: List<Int> = [@stories.size, @links.size]
-  for story in @stories { put_story(edit words, story) }
-  for link in @links { link.put(edit words) }
-  words
-}
+pub Node is Paged {
+  kind = :stories
 
-pub fn Node.read(edit words: Words) -> Node {
-  story_count = words.next_between(1, max_stories)
-  link_count = words.next_between(0, max_links)
-  stories = List.filled_by(story_count, _ => read_story(edit words))
-  links = List.filled_by(link_count, _ => Link.read(edit words))
-  Node.of(stories, links) else fail words.damaged(:out_of_order)
+  fn words(self) -> List<Int> {
+    var words: List<Int> = [@stories.size, @links.size]
+    for story in @stories { put_story(edit words, story) }
+    for link in @links { link.put(edit words) }
+    words
+  }
+
+  fn read(edit words: Words) -> Node {
+    story_count = words.next_between(1, max_stories)
+    link_count = words.next_between(0, max_links)
+    stories = List.filled_by(story_count, _ => read_story(edit words))
+    links = List.filled_by(link_count, _ => Link.read(edit words))
+    Node.of(stories, links) else fail words.damaged(:out_of_order)
+  }
 }
 
 pub fn Link.put(self, edit words: List<Int>) {

@@ -27,6 +27,7 @@ pub table Problem | message: Str {
   misplaced       | "it belongs somewhere else"
   malformed       | "it holds an impossible value"
   out_of_order    | "its contents are out of order"
+  mismatched      | "it isn't what the page above it describes"
 }
 
 pub data Damaged { page: PageNumber, problem: Problem }

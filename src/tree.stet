@@ -1,0 +1,96 @@
+// The priority search tree. Each change walks down from the root, and returns a new link for every
+// branch that it touched. A page is full unless it's a leaf.
+import ./cache { Cache }
+import ./node { Capacity, Link, Node }
+import ./page { Damaged, Words }
+import ./pager { Pager }
+import ./story { Key, Story }
+
+pub type Tree {
+  pub readonly capacity: Capacity,
+  pub readonly root: Link? = none,
+  nodes: Cache<Node> = Cache.new(),
+}
+
+pub fn Tree.new(capacity: Capacity) -> Tree { Tree { capacity } }
+
+pub fn Tree.open(edit roots: Words) -> Tree {
+  capacity = Capacity.of(roots.next()) else fail roots.damaged(:malformed)
+  has_root = roots.next_between(0, 1) == 1
+  Tree { capacity, root: if has_root { Link.read(edit roots) } else { none } }
+}
+
+// Returns the words that `open` reads.
+pub fn Tree.roots(self) -> List<Int> {
+  var roots: List<Int> = [@capacity, Int(@root is not none)]
+  if @root is some(root) { root.put(edit roots) }
+  roots
+}
+
+pub fn Tree.flush(edit self, edit pager: Pager) { @nodes.flush(edit pager) }
+
+// The tree mustn't already have a story with this number.
+pub fn Tree.add(edit self, edit pager: Pager, story: Story) {
+  @root = match @root {
+    some(root) => @insert(edit pager, root, story)
+    none => @new_leaf(edit pager, story)
+  }
+}
+
+fn Tree.insert(edit self, edit pager: Pager, link: Link, story: Story) -> Link {
+  var node = @check_out(edit pager, link)
+  if node.links.is_empty() and node.stories.size < @capacity {
+    node.hold(story)
+  } else if story.outranks(node.weakest()) {
+    @displace_weakest(edit pager, edit node, story)
+  } else {
+    @push_down(edit pager, edit node, story)
+  }
+
+  from = if story.key().is_before(link.from) { story.key() } else { link.from }
+  @settle(Link { ..link, from }, node)
+}
+
+fn Tree.displace_weakest(edit self, edit pager: Pager, edit node: Node, story: Story) {
+  weakest = node.remove(node.stories.size - 1)
+  node.hold(story)
+  @push_down(edit pager, edit node, weakest)
+}
+
+fn Tree.push_down(edit self, edit pager: Pager, edit node: Node, story: Story) {
+  match node.route(story.key()) {
+    some(at) => node.relink(at, @insert(edit pager, node.links[at], story))
+    none => node.branch(@new_leaf(edit pager, story))
+  }
+}
+
+fn Tree.new_leaf(edit self, edit pager: Pager, story: Story) -> Link {
+  @new_page(edit pager, story.key(), Node.leaf(story))
+}
+
+fn Tree.new_page(edit self, edit pager: Pager, from: Key, take node: Node) -> Link {
+  link = Link { page: pager.allocate(), from, count: node.count(), best: node.stories[0] }
+  @nodes.save(link.page, node)
+  link
+}
+
+// Saves a page that has changed, and returns the link that now describes it.
+fn Tree.settle(edit self, link: Link, take node: Node) -> Link {
+  settled = Link { ..link, count: node.count(), best: node.stories[0] }
+  @nodes.save(link.page, node)
+  settled
+}
+
+fn Tree.check_out(edit self, edit pager: Pager, link: Link) -> Node {
+  node = @nodes.check_out(edit pager, link.page)
+  if not node.matches(link) { fail Damaged { page: link.page, problem: :mismatched } }
+  node
+}
+
+// Reads a committed page, and doesn't keep it.
+pub fn read_node(edit pager: Pager, link: Link) -> Node {
+  var words = pager.read(link.page, :stories)
+  node = Node.read(edit words)
+  if not node.matches(link) { fail words.damaged(:mismatched) }
+  node
+}
