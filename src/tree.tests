@@ -1,6 +1,6 @@
 import random
 import system { FakeDisk }
-import ./helpers { story_at }
+import ./helpers { random_stories, story_at }
 
 with Fs, Disk, FileInfo, FileControl = FakeDisk.new()
 
@@ -64,11 +64,6 @@ fn walk(
   }
 
   node.stories + below
-}
-
-// Few times and few scores, so that there are many ties.
-fn random_stories(edit rng: random.Rng, count: Size) -> List<Story> {
-  List.filled_by(count, number => story_at(number, rng.below(20), rng.below(10) - 3))
 }
 
 test "a better story takes a place in the top page, and pushes the weakest down" {

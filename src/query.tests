@@ -1,0 +1,52 @@
+import random
+import system { FakeDisk }
+import ./helpers { random_stories, second, seconds_window, sort_whole_window, story_at }
+import ./node { Capacity }
+import ./tree { Tree }
+
+with Fs, Disk, FileInfo, FileControl = FakeDisk.new()
+
+fn plant(capacity: Capacity, stories: [Story]) {
+  pager.create("db", Tree.new(capacity).roots())
+  var (pages, roots) = pager.open("db", :changing)
+  var planted = Tree.open(edit roots)
+  for story in stories { planted.add(edit pages, story) }
+  planted.flush(edit pages)
+  expect pages.commit(planted.roots()) is none
+}
+
+// Returns the answer, and how many of the tree's pages it took.
+fn ask(window: Window, limit: Size) -> (List<Story>, Int) {
+  var (pages, roots) = pager.open("db", :reading)
+  answer = top(edit pages, Tree.open(edit roots).root, window, limit)
+  (answer, pages.pages_read - 1)
+}
+
+test "an empty tree has no stories" {
+  plant(3, [])
+  expect ask(Window {}, 10) == ([], 0)
+}
+
+test "every answer matches sorting the whole window" (seed: u32, count: u8) {
+  var rng = random.new(seed)
+  var stories = random_stories(edit rng, count)
+  rng.shuffle(edit stories)
+  plant(3, stories)
+  for _ in 0..10 {
+    (from, before) = (rng.below(22) - 1, rng.below(22) - 1)
+    window = Window {
+      from: if rng.chance(0.8) { second(min(from, before)) } else { none },
+      before: if rng.chance(0.8) { second(max(from, before)) } else { none },
+    }
+
+    limit = try rng.choice([0, 1, 4, 10, 1000])
+    expect ask(window, limit).0 == sort_whole_window(stories, window, limit)
+  }
+}
+
+test "an answer that's all in the top page reads no other" {
+  plant(4, List.filled_by(30, number => story_at(number, number, number)))
+  expect ask(Window {}, 4).1 == 1
+  expect ask(Window {}, 5).1 == 2
+  expect ask(seconds_window(27, 29), 2) == ([story_at(28, 28, 28), story_at(27, 27, 27)], 1)
+}
