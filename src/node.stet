@@ -69,6 +69,28 @@ pub fn Node.route(self, key: Key) -> Int? {
   @links.find_last_where(link => not key.is_before(link.from)) else 0
 }
 
+// Returns the position of the link with the best story below this page.
+pub fn Node.best_link(self) -> Int? {
+  claim if result is some(best) {
+    0 <= best < @links.size and @may_hold(@links[best].best)
+  } else {
+    @links.is_empty()
+  }
+
+  if @links.is_empty() { return none }
+  var best = 0
+  for at in 1..@links.size {
+    if @links[at].best.outranks(@links[best].best) { best = at }
+  }
+
+  best
+}
+
+pub fn Node.position_of(self, story: Story) -> Int? {
+  at = @stories.partition_point(held => held.outranks(story))
+  if @stories.get(at) == story { at } else { none }
+}
+
 // Returns whether this page may hold the story: nothing below would outrank it.
 pub fn Node.may_hold(self, story: Story) -> Bool {
   @links.all(link => not link.best.outranks(story))

@@ -37,6 +37,90 @@ pub fn Tree.add(edit self, edit pager: Pager, story: Story) {
   }
 }
 
+pub fn Tree.find(edit self, edit pager: Pager, key: Key) -> Story? {
+  var link = try @root
+  loop {
+    node = @check_out(edit pager, link)
+    found: Story? = node.stories.first_where(story => story.number == key.number)
+    below = node.route(key).map(at => node.links[at])
+    @nodes.put_back(link.page, node)
+    if found is not none { return found }
+    link = try below
+  }
+}
+
+// Moves a story up or down to where its new score belongs. The story has to come from `find`.
+pub fn Tree.rescore(edit self, edit pager: Pager, story: Story, score: Int) {
+  root = @root else panic("a story was found in an empty tree")
+  if score != story.score {
+    @root = @move(edit pager, root, story, Story { ..story, score })
+  }
+}
+
+fn Tree.move(edit self, edit pager: Pager, link: Link, stale: Story, story: Story) -> Link {
+  var node = @check_out(edit pager, link)
+  if node.position_of(stale) is some(at) {
+    node.remove(at)
+    if node.may_hold(story) {
+      node.hold(story)
+    } else {
+      @refill(edit pager, edit node)
+      @push_down(edit pager, edit node, story)
+    }
+  } else if story.outranks(node.weakest()) {
+    @remove_below(edit pager, edit node, stale)
+    @displace_weakest(edit pager, edit node, story)
+  } else {
+    at = route_to(node, stale)
+    moved = @move(edit pager, node.links[at], stale, story)
+
+    // Most votes end here, and rewrite only the page that holds their story.
+    if moved == node.links[at] {
+      @nodes.put_back(link.page, node)
+      return link
+    }
+
+    node.relink(at, moved)
+  }
+
+  @settle(link, node)
+}
+
+// Takes a story out of a branch. Returns none if that empties the branch.
+fn Tree.remove(edit self, edit pager: Pager, link: Link, story: Story) -> Link? {
+  var node = @check_out(edit pager, link)
+  if node.position_of(story) is some(at) {
+    node.remove(at)
+    @refill(edit pager, edit node)
+  } else {
+    @remove_below(edit pager, edit node, story)
+  }
+
+  if node.stories.is_empty() {
+    @nodes.discard(edit pager, link.page)
+    return none
+  }
+
+  @settle(link, node)
+}
+
+fn Tree.remove_below(edit self, edit pager: Pager, edit node: Node, story: Story) {
+  at = route_to(node, story)
+  node.relink(at, @remove(edit pager, node.links[at], story))
+}
+
+// Fills the gap in a page with the best story below it, whose own gap is filled in the same way.
+fn Tree.refill(edit self, edit pager: Pager, edit node: Node) {
+  at = node.best_link() else return
+  link = node.links[at]
+  node.hold(link.best)
+  node.relink(at, @remove(edit pager, link, link.best))
+}
+
+fn route_to(node: Node, story: Story) -> Int {
+  node.route(story.key()) else panic("a story that was found isn't on its path")
+}
+
 fn Tree.insert(edit self, edit pager: Pager, link: Link, story: Story) -> Link {
   var node = @check_out(edit pager, link)
   if node.links.is_empty() and node.stories.size < @capacity {

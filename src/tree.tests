@@ -93,3 +93,72 @@ test "a page that a lost write left out of date is noticed" {
   expect layout() fails Damaged { page: 1, problem: :mismatched }
   expect add_all([story_at(3, 10, 1)]) fails Damaged { page: 1, problem: :mismatched }
 }
+
+fn rescore(story: Story, score: Int) {
+  in_transaction((edit tree, edit pages) => {
+    found = tree.find(edit pages, story.key()) else panic("the story is lost")
+    tree.rescore(edit pages, found, score)
+  })
+}
+
+// Stories 1 to 4 have the scores 90 down to 60.
+fn start_with_four() {
+  create(3)
+  add_all(List.filled_by(4, at => story_at(at + 1, at + 1, 90 - 10 * at)))
+  expect layout().levels == [[[1, 2, 3]], [[4]]]
+}
+
+test "a promoted story rises, and the weakest above it sinks" {
+  start_with_four()
+  rescore(story_at(4, 4, 60), 85)
+  expect layout().levels == [[[1, 4, 2]], [[3]]]
+}
+
+test "a demoted story sinks, and the best below it fills the gap" {
+  start_with_four()
+  rescore(story_at(1, 1, 90), 0)
+  expect layout().levels == [[[2, 3, 4]], [[1]]]
+}
+
+test "a story that draws level passes only those with higher numbers" {
+  start_with_four()
+  rescore(story_at(4, 4, 60), 70)
+  expect layout().levels == [[[1, 2, 3]], [[4]]]
+  rescore(story_at(1, 1, 90), 70)
+  expect layout().levels == [[[2, 1, 3]], [[4]]]
+}
+
+test "a vote that moves a story within its page writes just that page and the header" {
+  start_with_four()
+  add_all([story_at(5, 5, 50), story_at(6, 6, 40)])
+  writes_before = Disk.write_at.calls.size
+  rescore(story_at(6, 6, 40), 55)
+  written = Disk.write_at.calls[writes_before..].map(call => call.args.at)
+  expect written == [0, 2 * page.size, 0]  // the journal, the leaf and the header
+}
+
+test "a story that isn't there isn't found" {
+  start_with_four()
+  in_transaction((edit tree, edit pages) => {
+    expect tree.find(edit pages, story_at(9, each(0, 4, 99), 0).key()) is none
+  })
+}
+
+test "the rules hold while scores change" (seed: u32, count: u8) {
+  var rng = random.new(seed)
+  var stories = random_stories(edit rng, Int(count) + 1)
+  create(3)
+  add_all(stories)
+  for _ in 0..4 {
+    in_transaction(
+      (edit tree, edit pages) => for _ in 0..rng.between(1, 100) {
+        edit story = stories[rng.below(stories.size)]
+        expect tree.find(edit pages, story.key()) == story
+        score = if rng.chance(0.5) { story.score + rng.between(-1, 1) } else { rng.below(40) - 20 }
+        tree.rescore(edit pages, story, score)
+        story.score = score
+      }
+    )
+    expect layout().stories == stories
+  }
+}
