@@ -50,3 +50,17 @@ test "an answer that's all in the top page reads no other" {
   expect ask(Window {}, 5).1 == 2
   expect ask(seconds_window(27, 29), 2) == ([story_at(28, 28, 28), story_at(27, 27, 27)], 1)
 }
+
+test "a query reads the pages along its window's two edges, and few others" {
+  var rng = random.new(1)
+  stories = List.filled_by(3000, number => story_at(number, number, rng.below(1000)))
+  plant(10, stories)
+  height = 7  // at most, for 300 pagefuls
+  for _ in 0..40 {
+    from = rng.below(3000)
+    window = seconds_window(from, from + try rng.choice([1, 30, 300, 3000]))
+    (answer, pages_read) = ask(window, 10)
+    expect answer == sort_whole_window(stories, window, 10)
+    expect pages_read <= 2 * height + answer.size
+  }
+}

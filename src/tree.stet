@@ -1,5 +1,6 @@
 // The priority search tree. Each change walks down from the root, and returns a new link for every
 // branch that it touched. A page is full unless it's a leaf.
+import ./balance
 import ./cache { Cache }
 import ./node { Capacity, Link, Node }
 import ./page { Damaged, Words }
@@ -83,7 +84,7 @@ fn Tree.move(edit self, edit pager: Pager, link: Link, stale: Story, story: Stor
     node.relink(at, moved)
   }
 
-  @settle(link, node)
+  @settle(edit pager, link, node)
 }
 
 // Takes a story out of a branch. Returns none if that empties the branch.
@@ -101,7 +102,7 @@ fn Tree.remove(edit self, edit pager: Pager, link: Link, story: Story) -> Link? 
     return none
   }
 
-  @settle(link, node)
+  @settle(edit pager, link, node)
 }
 
 fn Tree.remove_below(edit self, edit pager: Pager, edit node: Node, story: Story) {
@@ -132,7 +133,7 @@ fn Tree.insert(edit self, edit pager: Pager, link: Link, story: Story) -> Link {
   }
 
   from = if story.key().is_before(link.from) { story.key() } else { link.from }
-  @settle(Link { ..link, from }, node)
+  @settle(edit pager, Link { ..link, from }, node)
 }
 
 fn Tree.displace_weakest(edit self, edit pager: Pager, edit node: Node, story: Story) {
@@ -158,11 +159,46 @@ fn Tree.new_page(edit self, edit pager: Pager, from: Key, take node: Node) -> Li
   link
 }
 
-// Saves a page that has changed, and returns the link that now describes it.
-fn Tree.settle(edit self, link: Link, take node: Node) -> Link {
+// Saves a page that has changed, and returns the link that now describes its branch. Every change
+// ends here, so a branch is rebuilt as soon as it's lopsided.
+fn Tree.settle(edit self, edit pager: Pager, link: Link, take node: Node) -> Link {
+  if balance.is_lopsided(node, @capacity) { return @rebuild(edit pager, link, node) }
+
   settled = Link { ..link, count: node.count(), best: node.stories[0] }
   @nodes.save(link.page, node)
   settled
+}
+
+// Builds the branch again in spare pages. Its old pages stay as they are until the commit, so only
+// the link to the new ones goes through the journal.
+fn Tree.rebuild(edit self, edit pager: Pager, link: Link, node: Node) -> Link {
+  var stories = List<Story>()
+  @dismantle(edit pager, link, node, edit stories)
+  stories.sort_with((a, b) => a.key().is_before(b.key()))
+  @build(edit pager, edit stories)
+}
+
+fn Tree.dismantle(edit self, edit pager: Pager, link: Link, node: Node, edit stories: List<Story>) {
+  @nodes.discard(edit pager, link.page)
+  stories.extend(node.stories)
+  for child in node.links {
+    below = @check_out(edit pager, child)
+    @dismantle(edit pager, child, below, edit stories)
+  }
+}
+
+// The stories have to be in publication order, and are used as scratch space.
+fn Tree.build(edit self, edit pager: Pager, edit stories: [Story]) -> Link {
+  from = stories[0].key()
+  held = balance.take_best(edit stories, @capacity)
+  below = stories.size - held.size
+  branches = balance.branch_count(below, @capacity)
+  links = List.filled_by(branches, at => {
+    @build(edit pager, edit stories[below * at / branches..below * (at + 1) / branches])
+  })
+
+  node = Node.of(held, links) else panic("a rebuilt page is out of order")
+  @new_page(edit pager, from, node)
 }
 
 fn Tree.check_out(edit self, edit pager: Pager, link: Link) -> Node {

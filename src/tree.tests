@@ -59,6 +59,7 @@ fn walk(
     below.extend(branch)
   }
 
+  expect node.links.all(child => 3 * (child.count - capacity) <= below.size)
   for held in node.stories {
     expect below.all(story => (story.score, held.number) < (held.score, story.number))
   }
@@ -161,4 +162,36 @@ test "the rules hold while scores change" (seed: u32, count: u8) {
     )
     expect layout().stories == stories
   }
+}
+
+table Arrival  | time_step: Int {
+  oldest_first | 1
+  newest_first | -1
+  all_at_once  | 0
+}
+
+test "the tree stays shallow, however the stories arrive" {
+  (arrival, score_step) = (each(Arrival.all), each(1, 0, -1))
+  stories = List.filled_by(700, at => story_at(at, at * arrival.time_step, at * score_step))
+  create(3)
+  add_all(stories)
+  found = layout()
+  expect found.stories == stories
+  expect found.levels.size <= 7  // With no rebuilding, there would be 234 levels.
+}
+
+test "a lopsided branch is rebuilt in other pages, and its old ones are left as they were" {
+  start_with_four()
+  add_all(List.filled_by(3, at => story_at(at + 5, at + 5, 50 - at)))
+  before = layout()
+  expect before.levels == [[[1, 2, 3]], [[4, 5, 6]], [[7]]]
+  old_file = copy Fs.files["db/pages"]
+
+  add_all([story_at(8, 8, 1)])
+  after = layout()
+  expect after.levels == [[[1, 2, 3]], [[4, 5], [6, 7, 8]]]
+  expect after.pages.all(number => not before.pages.has(number))
+
+  // The old top page is the first to be released, and now lists the others as spare.
+  expect Fs.files["db/pages"][2 * page.size..old_file.size] == old_file[2 * page.size..]
 }
