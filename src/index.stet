@@ -1,0 +1,148 @@
+// A B+ tree from a story's number to its publication time, which is what finds the story in the
+// priority search tree. It doesn't say which page holds the story, so no vote has to change it.
+import ./cache { Cache, Paged }
+import ./node { Capacity, max_stories }
+import ./page { Damaged, PageNumber, Words }
+import ./pager { Pager }
+import ./story { Key, Number }
+
+const max_entries = (page.max_words - 2) / 2
+
+// In a leaf, the value is a time in microseconds. Above, it's the page that has the numbers from
+// this one up to the next entry's. Each level above the leaves starts at 0.
+data Entry { number: Number, value: Int }
+
+// Leaves are at level 0.
+data IndexPage { level: Size, entries: List<Entry> }
+
+IndexPage is Paged {
+  kind = :index
+
+  fn words(self) -> List<Int> {
+    var words: List<Int> = [@level, @entries.size]
+    for entry in @entries { words.extend([Int(entry.number), entry.value]) }
+    words
+  }
+
+  fn read(edit words: Words) -> IndexPage {
+    level = Size.of(words.next()) else fail words.damaged(:malformed)
+    entries = List.filled_by(words.next_between(1, max_entries), _ => Entry {
+      number: words.next_between(0, Int.max_value()),
+      value: if level == 0 { words.next_moment().micros() } else { words.next_page() },
+    })
+
+    for at in 1..entries.size {
+      if entries[at - 1].number >= entries[at].number { fail words.damaged(:out_of_order) }
+    }
+
+    IndexPage { level, entries }
+  }
+}
+
+// Returns how many entries have this number or a lower one.
+fn IndexPage.count_up_to(self, number: Number) -> Int {
+  @entries.partition_point(entry => entry.number <= number)
+}
+
+fn Entry.published(self) -> Moment {
+  Moment.checked_from_micros(@value) else panic("a leaf's times are checked as it's read")
+}
+
+data Place { page: PageNumber, level: Size }
+
+fn Place.child(self, entry: Entry) -> Place { Place { page: entry.value, level: @level - 1 } }
+
+pub type Index { entries_per_page: Int, root: Place? = none, pages: Cache<IndexPage> = Cache.new() }
+
+// The index fills the same share of each page as the tree does.
+pub fn Index.new(capacity: Capacity) -> Index {
+  Index { entries_per_page: max_entries * capacity / max_stories }
+}
+
+pub fn Index.open(edit roots: Words, capacity: Capacity) -> Index {
+  var index = Index.new(capacity)
+  (number, level) = (roots.next_page(), roots.next_between(0, 64))
+  if number != 0 { index.root = Place { page: number, level } }
+  index
+}
+
+// Returns the words that `open` reads.
+pub fn Index.roots(self) -> List<Int> {
+  if @root is some(root) { [root.page, root.level] } else { [0, 0] }
+}
+
+pub fn Index.flush(edit self, edit pager: Pager) { @pages.flush(edit pager) }
+
+pub fn Index.find(edit self, edit pager: Pager, number: Number) -> Key? {
+  var place = try @root
+  loop {
+    contents = @check_out(edit pager, place)
+    up_to: Entry? = contents.entries.get(contents.count_up_to(number) - 1)
+    @pages.put_back(place.page, contents)
+    nearest = try up_to
+    if place.level == 0 {
+      if nearest.number != number { return none }
+      return Key { published: nearest.published(), number }
+    }
+
+    place = place.child(nearest)
+  }
+}
+
+// The index mustn't already have this number.
+pub fn Index.add(edit self, edit pager: Pager, key: Key) {
+  entry = Entry { number: key.number, value: key.published.micros() }
+  root = @root else {
+    @root = Place { page: @new_page(edit pager, 0, [entry]).value, level: 0 }
+    return
+  }
+
+  upper_half = @insert(edit pager, root, entry, is_last: true) else return
+  lower_half = Entry { number: 0, value: root.page }
+  level = root.level + 1
+  @root = Place { page: @new_page(edit pager, level, [lower_half, upper_half]).value, level }
+}
+
+// Returns the entry for a new page, if this one had to be split. `is_last` says whether it's the
+// last page of its level.
+fn Index.insert(edit self, edit pager: Pager, place: Place, entry: Entry, is_last: Bool) -> Entry? {
+  var contents = @check_out(edit pager, place)
+  at = contents.count_up_to(entry.number)
+  is_at_end = is_last and at == contents.entries.size
+  added = if place.level == 0 {
+    some(entry)
+  } else {
+    above = contents.entries.get(at - 1)
+      else fail Damaged { page: place.page, problem: :mismatched }
+    @insert(edit pager, place.child(above), entry, is_at_end)
+  }
+
+  new_entry = added else {
+    @pages.put_back(place.page, contents)
+    return none
+  }
+
+  contents.entries.insert(at, new_entry)
+  var split: Entry? = none
+  if contents.entries.size > @entries_per_page {
+    // Numbers mostly rise, so a page that's split at the very end is left full.
+    kept = if is_at_end { at } else { contents.entries.size / 2 }
+    split = @new_page(edit pager, place.level, contents.entries.split_off(kept))
+  }
+
+  @pages.save(place.page, contents)
+  split
+}
+
+// Returns the entry that leads to the new page.
+fn Index.new_page(edit self, edit pager: Pager, level: Size, take entries: List<Entry>) -> Entry {
+  entry = Entry { number: entries[0].number, value: pager.allocate() }
+  @pages.save(entry.value, IndexPage { level, entries })
+  entry
+}
+
+fn Index.check_out(edit self, edit pager: Pager, place: Place) -> IndexPage {
+  contents = @pages.check_out(edit pager, place.page)
+  if contents.level != place.level { fail Damaged { page: place.page, problem: :mismatched } }
+  contents
+}
