@@ -1,0 +1,90 @@
+// The engine's calls. Each one opens the store in a folder, takes its turn, and closes it again.
+import io
+import ./index { Index }
+import ./node { Capacity }
+import ./pager { Access, Pager }
+import ./query
+import ./story { Number, Story, Window }
+import ./tree { Tree }
+
+pub type Change = add(Story) | set_score(Number, Int) | vote(Number, points: Int)
+
+pub type Reason = already_added(Number) | no_such_story(Number) | score_overflows(Number)
+
+// The change at this position in a batch can't be made, so none of the batch was.
+pub data Refused { position: Int, reason: Reason }
+
+// The index and the tree disagree about this story, which only damage can cause.
+pub data Disagreement { number: Number }
+
+// `pages_read` counts every page that the query read, including the header.
+pub data Answer { stories: List<Story>, pages_read: Int }
+
+type Store { pages: Pager, tree: Tree, index: Index }
+
+fn open(folder: Path, access: Access) -> Store {
+  var (pages, roots) = pager.open(folder, access)
+  stories = Tree.open(edit roots)
+  numbers = Index.open(edit roots, stories.capacity)
+  Store { pages, tree: stories, index: numbers }
+}
+
+pub fn create(folder: Path, capacity: Capacity) {
+  pager.create(folder, Tree.new(capacity).roots() + Index.new(capacity).roots())
+}
+
+// Makes all of the changes, in order, or none. It returns an error that came too late to stop them.
+pub fn apply(folder: Path, changes: [Change]) -> io.Error? {
+  claim before Pager.commit(_, _) { Store.make never failed }
+  claim if succeeds { Pager.commit returned _ }
+
+  var store = open(folder, :changing)
+  for position, change in changes {
+    store.make(change) catch Reason(reason) { fail Refused { position, reason } }
+  }
+
+  store.tree.flush(edit store.pages)
+  store.index.flush(edit store.pages)
+  store.pages.commit(store.tree.roots() + store.index.roots())
+}
+
+fn Store.make(edit self, change: Change) {
+  match change {
+    :add(story) => {
+      if @index.find(edit @pages, story.number) is not none {
+        fail Reason.already_added(story.number)
+      }
+
+      @index.add(edit @pages, story.key())
+      @tree.add(edit @pages, story)
+    }
+    :set_score(number, score) => {
+      story = @find(number) else fail Reason.no_such_story(number)
+      @tree.rescore(edit @pages, story, score)
+    }
+    :vote(number, points) => {
+      story = @find(number) else fail Reason.no_such_story(number)
+      score = story.score.checked_add(points) else fail Reason.score_overflows(number)
+      @tree.rescore(edit @pages, story, score)
+    }
+  }
+}
+
+fn Store.find(edit self, number: Number) -> Story? {
+  key = try @index.find(edit @pages, number)
+  @tree.find(edit @pages, key) else fail Disagreement { number }
+}
+
+pub fn top(folder: Path, window: Window, limit: Size) -> Answer {
+  claim io.File.write_at never called and io.save never called
+
+  var store = open(folder, :reading)
+  stories = query.top(edit store.pages, store.tree.root, window, limit)
+  Answer { stories, pages_read: store.pages.pages_read }
+}
+
+pub fn look_up(folder: Path, number: Number) -> Answer {
+  var store = open(folder, :reading)
+  story = store.find(number) else fail Reason.no_such_story(number)
+  Answer { stories: [story], pages_read: store.pages.pages_read }
+}

@@ -1,0 +1,99 @@
+import random
+import system { FakeDisk }
+import ./helpers { seconds_window, sort_whole_window, story_at }
+
+with Fs, Disk, FileInfo, FileControl = FakeDisk.new()
+
+fn everything() -> List<Story> { top("db", Window {}, 1 << 50).stories }
+
+// The model of a batch, on a plain list. Returns none if it has to be refused.
+fn after_batch(stories: [Story], changes: [Change]) -> List<Story>? {
+  var after = copy stories
+  for change in changes {
+    match change {
+      :add(story) => {
+        if after.any(other => other.number == story.number) { return none }
+        after.push(story)
+      }
+      :set_score(number, score) => {
+        after[try after.find_where(story => story.number == number)].score = score
+      }
+      :vote(number, points) => {
+        edit story = after[try after.find_where(other => other.number == number)]
+        story.score = try story.score.checked_add(points)
+      }
+    }
+  }
+
+  after
+}
+
+fn expect_like_the_model(edit model: List<Story>, changes: [Change]) {
+  match after_batch(model, changes) {
+    some(after) => {
+      expect apply("db", changes) is none
+      model = after
+    }
+    none => expect apply("db", changes) fails Refused { .. }
+  }
+
+  expect everything() == sort_whole_window(model, Window {}, model.size)
+}
+
+test "any changes, however extreme, do what they do to a plain list" (changes: List<Change>) {
+  create("db", 3)
+  var model = List<Story>()
+  for change in changes { expect_like_the_model(edit model, [change]) }
+}
+
+test "a long run of stories and votes answers as a plain list does" (seed: u32) {
+  var rng = random.new(seed), model = List<Story>()
+  create("db", rng.between(3, 6))
+  for _ in 0..12 {
+    var changes = List<Change>(), count = model.size
+    for _ in 0..rng.between(1, 60) {
+      if count == 0 or rng.chance(0.4) {
+        changes.push(:add(story_at(count, count / 4 - rng.below(9), rng.below(5))))
+        count += 1
+      } else if rng.chance(0.5) {
+        changes.push(:vote(rng.below(count), rng.between(-2, 3)))
+      } else {
+        changes.push(:set_score(rng.below(count), rng.between(-20, 20)))
+      }
+    }
+
+    if rng.chance(0.1) { changes.push(:vote(count, 1)) }
+    expect_like_the_model(edit model, changes)
+    from = rng.below(count / 4 + 1)
+    window = seconds_window(from, from + rng.below(15))
+    expect top("db", window, 7).stories == sort_whole_window(model, window, 7)
+    if rng.choice(model) is some(story) { expect look_up("db", story.number).stories == [story] }
+  }
+}
+
+test "a refused batch says which change was refused, and why, and changes no byte" {
+  create("db", 3)
+  expect apply("db", [:add(story_at(1, 0, Int.max_value() - 1))]) is none
+  before = copy Fs.files
+  expect apply("db", [:vote(1, 1), :vote(1, 1)]) fails Refused {
+    position: 1,
+    reason: :score_overflows(1),
+  }
+
+  expect apply("db", [:add(story_at(2, 0, 0)), :add(story_at(2, 9, 9))]) fails Refused {
+    position: 1,
+    reason: :already_added(2),
+  }
+
+  expect apply("db", [:set_score(2, 1)]) fails Refused { position: 0, reason: :no_such_story(2) }
+  expect look_up("db", 2) fails Reason.no_such_story(2)
+  expect Fs.files == before
+}
+
+test "the pages that a query reports are those that it read from the file" {
+  create("db", 3)
+  expect apply("db", List.filled_by(100, at => Change.add(story_at(at, at, at % 7)))) is none
+  reads_before = Disk.read_at.calls.size
+  answer = top("db", seconds_window(20, 60), each(1, 10, 100))
+  expect answer.pages_read == Disk.read_at.calls.size - reads_before
+}
