@@ -16,12 +16,13 @@ import ./story { Number, Story, Window }
 data Options { folder: cli.File, command: Command }
 
 type Command =
-  | init(Init)                                   // create an empty store
+  | init(Init)  // create an empty store
   | add(number: Number, time: Time, score: Int)  // add a story
-  | score(number: Number, score: Int)            // set a story's score
-  | vote(number: Number, points: Int)            // add points to a story's score, or take them off
-  | top(Top)                                     // list the best stories of a window
-  | show(number: Number)                         // print one story
+  | score(number: Number, score: Int)  // set a story's score
+  | vote(number: Number, points: Int)  // add points to a story's score, or take them off
+  | apply  // make the changes on standard input, one to a line, or none of them
+  | top(Top)  // list the best stories of a window
+  | show(number: Number)  // print one story
 
 data Init {
   per_page: Capacity = node.max_stories,  // how many stories a page holds
@@ -57,6 +58,8 @@ table Exit    | code: u8 {
   unconfirmed | 5
 }
 
+data BadLine { line_number: Int, exit: Exit, message: Text }
+
 fn Top.window(self, now: Moment) -> Window {
   span = @last else return Window { from: @from?.moment, before: @before?.moment }
   match @before {
@@ -73,6 +76,7 @@ fn run(folder: Path, command: Command) {
     }
     :score(number, score) => apply(folder, [:set_score(number, score)])
     :vote(number, points) => apply(folder, [:vote(number, points)])
+    :apply => apply_batch(folder)
     :top(top) => print_answer(store.top(folder, top.window(Clock.now()), top.limit))
     :show(number) => print_answer(store.look_up(folder, number))
   }
@@ -82,6 +86,25 @@ fn run(folder: Path, command: Command) {
 fn apply(folder: Path, changes: [Change]) {
   if store.apply(folder, changes) is some(cause) {
     io.print_error("stories: the change is saved, but only in the journal so far: {cause}")
+  }
+}
+
+// Reads all of the input first, so that a slow sender doesn't keep the store locked.
+fn apply_batch(folder: Path) {
+  var changes = List<Change>(), line_numbers = List<Int>(), line_number = 0
+  io.each_stdin_line(line => {
+    line_number += 1
+    if line.trim().is_empty() { return }
+    changes.push(notation.parse_change(line) catch mistake {
+      fail BadLine { line_number, exit: :bad_input, message: mistake.message }
+    })
+
+    line_numbers.push(line_number)
+  })
+
+  apply(folder, changes) catch store.Refused(refused) {
+    message = explain(refused.reason)
+    fail BadLine { line_number: line_numbers[refused.position], exit: :refused, message }
   }
 }
 
@@ -106,6 +129,7 @@ fn main() -> u8 {
   options = cli.read<Options>("stories") catch e { return cli.report(e) }
   run(options.folder.path(), options.command) catch failure {
     return match failure {
+      BadLine(bad) => report(bad.exit, "line {bad.line_number}: {bad.message}")
       store.Refused(refused) => report(:refused, explain(refused.reason))
       store.Reason(reason) => report(:refused, explain(reason))
       pager.Refusal(:store_exists) => report(:refused, "{options.folder} already has a store")

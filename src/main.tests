@@ -85,6 +85,25 @@ test "a change that can't be made is refused" with scenarios {
   })
 }
 
+test "a batch is made in order" with scenarios {
+  with_store(() => {
+    batch = "add 6 2027-03-01T08:50:00Z 0\r\nvote 6 30\n\nscore 1 10\nvote 6 30"
+    expect run_command("db apply", input: batch) == CommandResult {}
+    expect run_command("db apply", input: "") == CommandResult {}
+    expect listed("") == "2 6 3 1 4 5"
+  })
+}
+
+test "a batch with a bad line names it, and changes nothing" with scenarios {
+  with_store(() => {
+    expect run_command("db apply", input: "vote 5 99\n\nvote 9 1\n")
+      == failure(1, "line 3: there's no story 9")
+    expect run_command("db apply", input: "vote 5 99\nvote 5 many\n")
+      == failure(2, "line 2: a score or a vote has to be a whole number that fits in 64 bits")
+    expect listed("") == "1 2 3 4 5"
+  })
+}
+
 test "a wrong command line exits with 2" with scenarios {
   with_store(() => {
     for command in [

@@ -1,6 +1,7 @@
-// How times and stories are written, on the command line and in output.
+// How times, stories and changes are written.
 import time
-import ./story { Story }
+import ./store { Change }
+import ./story { Number, Story }
 
 // An RFC 3339 timestamp, or a count of seconds since 1970.
 pub data Time { moment: Moment }
@@ -26,3 +27,32 @@ pub Time is FromText {
 pub fn story_line(story: Story) -> Text {
   "{story.number} {Time { moment: story.published }} {story.score}"
 }
+
+pub table Mistake | message: Str {
+  unknown_form    | "expected add NUMBER TIME SCORE, score NUMBER SCORE or vote NUMBER POINTS"
+  bad_number      | "a story's number has to be a whole number from 0 to 2^63 - 1"
+  bad_time        | "expected a time such as 2027-01-07T09:00:00Z, or seconds since 1970"
+  bad_score       | "a score or a vote has to be a whole number that fits in 64 bits"
+}
+
+// Reads one line of a batch, which is written as the same command is.
+pub fn parse_change(line: [u8]) -> Change {
+  text = line.utf8() else fail Mistake.unknown_form
+  match text.words().list() {
+    ["add", number, published, score] => :add(Story {
+      number: parse_number(number),
+      published: Time.read(published)?.moment else fail Mistake.bad_time,
+      score: parse_score(score),
+    })
+    ["score", number, score] => :set_score(parse_number(number), parse_score(score))
+    ["vote", number, points] => :vote(parse_number(number), parse_score(points))
+    else => fail Mistake.unknown_form
+  }
+}
+
+fn parse_number(word: Str) -> Number {
+  whole = word.to_int() else fail Mistake.bad_number
+  Number.of(whole) else fail Mistake.bad_number
+}
+
+fn parse_score(word: Str) -> Int { word.to_int() else fail Mistake.bad_score }
