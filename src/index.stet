@@ -141,6 +141,41 @@ fn Index.new_page(edit self, edit pager: Pager, level: Size, take entries: List<
   entry
 }
 
+// Reads the whole index. Returns its keys, in order of number, and its pages.
+pub fn Index.contents(edit self, edit pager: Pager) -> (List<Key>, List<PageNumber>) {
+  var keys = List<Key>(), pages = List<PageNumber>()
+  if @root is some(root) { @collect(edit pager, root, 0, edit keys, edit pages) }
+  (keys, pages)
+}
+
+// The page's numbers have to start at `low`, and those before it have to be lower.
+fn Index.collect(
+  edit self,
+  edit pager: Pager,
+  place: Place,
+  low: Number,
+  edit keys: List<Key>,
+  edit pages: List<PageNumber>,
+) {
+  contents = @check_out(edit pager, place)
+  first = contents.entries[0].number
+  starts_right = if place.level == 0 { first >= low } else { first == low }
+  if not starts_right or (keys.last() is some(previous) and previous.number >= low) {
+    fail Damaged { page: place.page, problem: :mismatched }
+  }
+
+  pages.push(place.page)
+  for entry in contents.entries {
+    if place.level == 0 {
+      keys.push(Key { published: entry.published(), number: entry.number })
+    } else {
+      @collect(edit pager, place.child(entry), entry.number, edit keys, edit pages)
+    }
+  }
+
+  @pages.put_back(place.page, contents)
+}
+
 fn Index.check_out(edit self, edit pager: Pager, place: Place) -> IndexPage {
   contents = @pages.check_out(edit pager, place.page)
   if contents.level != place.level { fail Damaged { page: place.page, problem: :mismatched } }

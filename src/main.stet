@@ -4,6 +4,7 @@
 import cli
 import io
 import system
+import ./audit
 import ./journal
 import ./node { Capacity }
 import ./notation { Time }
@@ -23,6 +24,7 @@ type Command =
   | apply  // make the changes on standard input, one to a line, or none of them
   | top(Top)  // list the best stories of a window
   | show(number: Number)  // print one story
+  | check  // read the whole store, and test its rules
 
 data Init {
   per_page: Capacity = node.max_stories,  // how many stories a page holds
@@ -79,6 +81,7 @@ fn run(folder: Path, command: Command) {
     :apply => apply_batch(folder)
     :top(top) => print_answer(store.top(folder, top.window(Clock.now()), top.limit))
     :show(number) => print_answer(store.look_up(folder, number))
+    :check => print_summary(store.check(folder))
   }
 }
 
@@ -113,6 +116,17 @@ fn print_answer(answer: Answer) {
   io.print_error("pages read: {answer.pages_read}")
 }
 
+fn print_summary(summary: audit.Summary) {
+  io.write_stdout("""
+    stories: {summary.stories}
+    levels: {summary.levels}
+    tree pages: {summary.tree_pages}
+    index pages: {summary.index_pages}
+    spare pages: {summary.spare_pages}
+
+    """)
+}
+
 fn explain(reason: store.Reason) -> Text {
   match reason {
     :already_added(number) => "story {number} has already been added"
@@ -143,7 +157,7 @@ fn main() -> u8 {
         report(:damaged, "page {damaged.page} is damaged: {damaged.problem.message}")
       }
       journal.DamagedJournal(_) => report(:damaged, "the journal is damaged")
-      store.Disagreement(about) => {
+      audit.Disagreement(about) => {
         report(:damaged, "the index and the tree disagree about story {about.number}")
       }
       journal.Unconfirmed(unconfirmed) => {

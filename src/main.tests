@@ -122,6 +122,14 @@ test "a wrong command line exits with 2" with scenarios {
   })
 }
 
+test "check describes a sound store" with scenarios {
+  with_store(() => {
+    expect run_command("db check") == CommandResult {
+      stdout: "stories: 5\nlevels: 2\ntree pages: 2\nindex pages: 1\nspare pages: 0\n",
+    }
+  })
+}
+
 test "a damaged page is reported, and no part of an answer is printed" with scenarios {
   with_store(() => {
     var pages = read_file_bytes("db/pages") else panic("the store has no pages")
@@ -129,6 +137,7 @@ test "a damaged page is reported, and no part of an answer is printed" with scen
     write_file("db/pages", pages)
     expect run_command("db top") == failure(4, "page 3 is damaged: its checksum is wrong")
     expect run_command("db vote 5 1") == failure(4, "page 3 is damaged: its checksum is wrong")
+    expect run_command("db check") == failure(4, "page 3 is damaged: its checksum is wrong")
     expect listed("-n 3") == "1 2 3"
   })
 }

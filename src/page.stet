@@ -28,6 +28,9 @@ pub table Problem | message: Str {
   malformed       | "it holds an impossible value"
   out_of_order    | "its contents are out of order"
   mismatched      | "it isn't what the page above it describes"
+  misshapen       | "it's overfull, has a gap or is lopsided"
+  shared          | "it's used twice"
+  leaked          | "it's neither in use nor spare"
 }
 
 pub data Damaged { page: PageNumber, problem: Problem }

@@ -1,5 +1,6 @@
 // The engine's calls. Each one opens the store in a folder, takes its turn, and closes it again.
 import io
+import ./audit { Disagreement, Summary }
 import ./index { Index }
 import ./node { Capacity }
 import ./pager { Access, Pager }
@@ -13,9 +14,6 @@ pub type Reason = already_added(Number) | no_such_story(Number) | score_overflow
 
 // The change at this position in a batch can't be made, so none of the batch was.
 pub data Refused { position: Int, reason: Reason }
-
-// The index and the tree disagree about this story, which only damage can cause.
-pub data Disagreement { number: Number }
 
 // `pages_read` counts every page that the query read, including the header.
 pub data Answer { stories: List<Story>, pages_read: Int }
@@ -87,4 +85,9 @@ pub fn look_up(folder: Path, number: Number) -> Answer {
   var store = open(folder, :reading)
   story = store.find(number) else fail Reason.no_such_story(number)
   Answer { stories: [story], pages_read: store.pages.pages_read }
+}
+
+pub fn check(folder: Path) -> Summary {
+  var store = open(folder, :reading)
+  audit.check(edit store.pages, store.tree, edit store.index)
 }

@@ -38,6 +38,7 @@ fn expect_like_the_model(edit model: List<Story>, changes: [Change]) {
   }
 
   expect everything() == sort_whole_window(model, Window {}, model.size)
+  expect check("db").stories == model.size
 }
 
 test "any changes, however extreme, do what they do to a plain list" (changes: List<Change>) {

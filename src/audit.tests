@@ -1,0 +1,70 @@
+// Each test forges a store whose checksums are right, as a bug in the engine would leave it.
+import system { FakeDisk }
+import ./helpers { story_at }
+import ./store { Change }
+
+with Fs, Disk, FileInfo, FileControl = FakeDisk.new()
+
+const header = 0
+const index_page = 1
+const top_page = 2
+const leaf_page = 3
+
+// The top page holds stories 1 to 3, and a leaf holds 4 and 5.
+fn start() {
+  store.create("db", 3)
+  changes = List.filled_by(5, at => Change.add(story_at(at + 1, at + 1, 90 - at)))
+  expect store.apply("db", changes) is none
+  expect store.check("db").tree_pages == 2
+}
+
+// Sets one word of a page, and seals the page again.
+fn forge(number: PageNumber, kind: page.Kind, position: Int, value: Int) {
+  edit image = Fs.files["db/pages"][number * page.size..(number + 1) * page.size]
+  var stored = page.unseal(number, kind, copy image)
+  var words = List.filled_by(page.max_words, _ => stored.next())
+  words[position] = value
+  image.copy_from(page.seal(number, kind, words))
+}
+
+test "a story that outranks one above it is found" {
+  start()
+  forge(leaf_page, :stories, 4, 100)  // story 4's score
+  expect store.check("db") fails Damaged { page: leaf_page, problem: :mismatched }
+  forge(top_page, :stories, 17, 100)  // the same, in the link to it
+  expect store.check("db") fails Damaged { page: top_page, problem: :out_of_order }
+}
+
+test "a story outside its branch's stretch of time is found" {
+  start()
+  forge(leaf_page, :stories, 6, 0)  // story 5's time
+  expect store.check("db") fails Damaged { page: leaf_page, problem: :mismatched }
+}
+
+test "a gap that wasn't refilled is found" {
+  start()
+  forge(header, :header, 3, 4)  // the capacity
+  expect store.check("db") fails Damaged { page: top_page, problem: :misshapen }
+}
+
+test "a duplicated story is found" {
+  start()
+  forge(leaf_page, :stories, 5, 2)  // story 5's number
+  expect store.check("db") fails Disagreement { number: 2 }
+}
+
+test "a dropped story is found" {
+  start()
+  forge(index_page, :index, 12, 6)  // a sixth entry's number
+  forge(index_page, :index, 1, 6)   // the count of entries
+  expect store.check("db") fails Disagreement { number: 6 }
+  expect store.look_up("db", 6) fails Disagreement { number: 6 }
+}
+
+test "a page that's lost or used twice is found" {
+  expect account_for_pages([3, 1, 2], 4) succeeds
+  expect account_for_pages([3, 1], 4) fails Damaged { page: 2, problem: :leaked }
+  expect account_for_pages([2, 1], 4) fails Damaged { page: 3, problem: :leaked }
+  expect account_for_pages([2, 1, 2, 3], 4) fails Damaged { page: 2, problem: :shared }
+  expect account_for_pages([2, 1, 3], 3) fails Damaged { page: 3, problem: :cut_short }
+}
