@@ -1,5 +1,8 @@
 // These tests run the real main on a simulated machine, whose clock starts on 2027-03-01 at 09:00.
-import server/scenarios { CommandResult, read_file_bytes, run_command, start_command, write_file }
+import server/scenarios {
+  CommandResult, check_all_or_nothing, check_concurrent, read_file_bytes, run_command,
+  start_command, write_file,
+}
 
 // Runs a test on a store whose pages hold three stories, so that these five need two levels.
 fn with_store(scene: fn()) {
@@ -147,5 +150,72 @@ test "a reader that goes away ends the tool with 141" with scenarios {
     process = start_command("db top")
     process.close_output()
     expect process.wait_for_exit(1m) == 141
+  })
+}
+
+// Runs a test on four levels of pages, with some spare ones. Story N has the score 100 - N.
+fn with_deep_store(scene: fn()) {
+  scenarios.run(main, autostart: false, () => {
+    succeed("db init --per-page 3")
+    for numbers in [List.filled_by(8, at => at + 1), List.filled_by(12, at => at + 9)] {
+      batch = numbers.map(number => "add {number} {number} {100 - number}\n").join("")
+      expect run_command("db apply", input: batch) == CommandResult {}
+    }
+
+    summary = run_command("db check").stdout
+    expect summary.contains("levels: 4") and not summary.contains("spare pages: 0")
+    scene()
+  })
+}
+
+// `check` only succeeds if every story and every page is held just once.
+const whole_state: List<Text> = ["db top -n 100", "db check"]
+
+test "whatever fails during a promotion, no story is dropped or duplicated" with scenarios {
+  with_deep_store(() => check_all_or_nothing("db vote 20 100", reads: whole_state))
+}
+
+test "whatever fails while a gap is refilled, no story is dropped or duplicated" with scenarios {
+  with_deep_store(() => check_all_or_nothing("db score 1 0", reads: whole_state))
+}
+
+test "whatever fails in a batch that rebuilds the tree, it's made whole or not at all"
+    with scenarios {
+  batch = List.filled_by(12, at => "add {at + 21} {at + 21} {8 * at}\nvote {at + 1} -9\n").join("")
+  with_deep_store(() => check_all_or_nothing("db apply", input: batch, reads: whole_state))
+}
+
+test "whatever fails during init, there's an empty store or none" with scenarios {
+  scenarios.run(main, autostart: false, () => check_all_or_nothing("db init", reads: whole_state))
+}
+
+// The test pauses one of these at each of its file operations in turn, and runs another meanwhile.
+table Concurrent | arguments: Str {
+  promote        | "db vote 20 100"
+  set_score      | "db score 20 90"
+  add            | "db add 21 21 95"
+  top            | "db top -n 100"
+  check          | "db check"
+}
+
+test "two commands at once act as if one ran after the other" (
+  first: Concurrent,
+  second: Concurrent,
+) with scenarios {
+  with_deep_store(() => check_concurrent(first.arguments, second.arguments, reads: whole_state))
+}
+
+test "only one of two inits at once succeeds" with scenarios {
+  scenarios.run(main, autostart: false, () => check_concurrent("db init", "db init --per-page 3"))
+}
+
+test "votes that arrive at the same time all count" with scenarios {
+  with_deep_store(() => {
+    simulate(only: [], () => {
+      voters = List.filled_by(4, _ => start_command("db vote 20 10"))
+      for voter in voters { expect voter.wait_for_exit(1m) == 0 }
+    })
+
+    expect run_command("db top -n 1").stdout == "20 1970-01-01T00:00:20Z 120\n"
   })
 }
