@@ -1,7 +1,7 @@
 // These tests run the real main on a simulated machine, whose clock starts on 2027-03-01 at 09:00.
 import server/scenarios {
   CommandResult, check_all_or_nothing, check_concurrent, read_file_bytes, run_command,
-  start_command, write_file,
+  set_disk_fault, start_command, write_file,
 }
 
 // Runs a test on a store whose pages hold three stories, so that these five need two levels.
@@ -142,6 +142,29 @@ test "a damaged page is reported, and no part of an answer is printed" with scen
     expect run_command("db vote 5 1") == failure(4, "page 3 is damaged: its checksum is wrong")
     expect run_command("db check") == failure(4, "page 3 is damaged: its checksum is wrong")
     expect listed("-n 3") == "1 2 3"
+  })
+}
+
+// A vote syncs its journal, then the folder, and then the pages.
+table FailedSync | good_syncs: Int | exit_code: Int | message: Str                                       | ranking: Str {
+  of_journal     | 0               | 3              | "db/journal"                                       | "1 2 3 4 5"
+  of_folder      | 1               | 5              | "the change was made, but a power cut may undo it" | "1 2 3 5 4"
+  of_pages       | 2               | 0              | "the change is saved, but only in the journal so far" | "1 2 3 5 4"
+}
+
+test "when the disk fails, the exit code says whether the vote counted" with scenarios {
+  sync = each(FailedSync.all)
+  with_store(() => {
+    set_disk_fault(:error_after(sync.good_syncs))
+    outcome = run_command("db vote 5 1")
+    set_disk_fault(:ok)
+    expect outcome.exit_code == sync.exit_code and outcome.stderr.contains(sync.message)
+    expect listed("") == sync.ranking
+
+    // The next change makes this one durable too.
+    succeed("db vote 1 1")
+    scenarios.power_loss()
+    expect listed("") == sync.ranking
   })
 }
 

@@ -1,5 +1,6 @@
 import io
 import system { FakeDisk }
+import tasks
 
 with Fs, Disk, FileInfo, FileControl = FakeDisk.new()
 
@@ -168,4 +169,24 @@ test "more spare pages than one list holds are all kept, and all reused" {
   reusable = count - count.ceil_div(max_listed + 1)
   expect Set.of(List.filled_by(reusable, _ => second.allocate())).size == reusable
   expect second.page_count == count + 1 and second.allocate() == count + 1
+}
+
+test "readers that keep overlapping don't keep a writer out" {
+  start_with_two_pages()
+  start = Clock.monotonic()
+  finished = tasks.map_index(3, task => {
+    _ = tasks.sleep(20ms * task)
+    if task < 2 {
+      for _ in 0..50 {
+        _reader = open("db", :reading)
+        _ = tasks.sleep(40ms)
+      }
+    } else {
+      expect add_one_and_append(30) is none
+    }
+
+    Clock.monotonic() - start
+  })
+
+  expect finished[2] < 500ms and finished[0] >= 2s
 }
