@@ -25,6 +25,8 @@ pub fn branch_count(below: Size, capacity: Capacity) -> Int {
 // Returns the best stories, at most `capacity` of them, in order of rank. The others are moved to
 // the front of the slice, and keep their order.
 pub fn take_best(edit stories: [Story], capacity: Capacity) -> List<Story> {
+  claim every story in result { (old stories).has(story) }
+
   var kept = Heap<Story>()
   for story in stories {
     if kept.size < capacity {

@@ -97,12 +97,18 @@ pub fn Node.may_hold(self, story: Story) -> Bool {
 }
 
 // Returns whether the story may be below this page.
-pub fn Node.may_be_above(self, story: Story) -> Bool {
-  @stories.is_empty() or not story.outranks(@weakest())
+pub spec fn Node.may_be_above(self, story: Story) -> Bool {
+  every held in @stories { not story.outranks(held) }
+}
+
+// Returns whether nothing in this page, or in its links, outranks the story.
+pub spec fn Node.is_under(self, ceiling: Story) -> Bool {
+  (every held in @stories { not held.outranks(ceiling) })
+    and (every link in @links { not link.best.outranks(ceiling) })
 }
 
 pub fn Node.hold(edit self, story: Story) {
-  require @may_hold(story)
+  proved require @may_hold(story)
 
   @stories.insert(@stories.partition_point(held => held.outranks(story)), story)
 }
@@ -115,7 +121,8 @@ pub fn Node.remove(edit self, at: Int) -> ignorable Story {
 
 // Gives a leaf its first branch.
 pub fn Node.branch(edit self, link: Link) {
-  require @links.is_empty(), @may_be_above(link.best)
+  require @links.is_empty()
+  proved require @may_be_above(link.best)
 
   @links.push(link)
 }
@@ -124,7 +131,7 @@ pub fn Node.branch(edit self, link: Link) {
 // stretch of time falls to a neighbor.
 pub fn Node.relink(edit self, at: Int, link: Link?) {
   require 0 <= at < @links.size
-  require if link is some(changed) { @may_be_above(changed.best) }
+  proved require if link is some(changed) { @may_be_above(changed.best) }
 
   if link is some(changed) { @links[at] = changed } else { @links.remove(at) }
 }

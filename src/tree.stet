@@ -1,5 +1,8 @@
 // The priority search tree. Each change walks down from the root, and returns a new link for every
 // branch that it touched. A page is full unless it's a leaf.
+//
+// A Node only accepts a link whose best story belongs below it. So the claims here each say how
+// good a branch's best story can become, which is what the page above needs to know.
 import ./balance
 import ./cache { Cache }
 import ./node { Capacity, Link, Node }
@@ -59,6 +62,10 @@ pub fn Tree.rescore(edit self, edit pager: Pager, story: Story, score: Int) {
 }
 
 fn Tree.move(edit self, edit pager: Pager, link: Link, stale: Story, story: Story) -> Link {
+  claim if succeeds {
+    not (result.best.outranks(link.best) and result.best.outranks(story))
+  }
+
   var node = @check_out(edit pager, link)
   if node.position_of(stale) is some(at) {
     node.remove(at)
@@ -89,6 +96,8 @@ fn Tree.move(edit self, edit pager: Pager, link: Link, stale: Story, story: Stor
 
 // Takes a story out of a branch. Returns none if that empties the branch.
 fn Tree.remove(edit self, edit pager: Pager, link: Link, story: Story) -> Link? {
+  claim if succeeds and result is some(rest) { not rest.best.outranks(link.best) }
+
   var node = @check_out(edit pager, link)
   if node.position_of(story) is some(at) {
     node.remove(at)
@@ -106,12 +115,22 @@ fn Tree.remove(edit self, edit pager: Pager, link: Link, story: Story) -> Link? 
 }
 
 fn Tree.remove_below(edit self, edit pager: Pager, edit node: Node, story: Story) {
+  claim node.stories == old node.stories
+
   at = route_to(node, story)
   node.relink(at, @remove(edit pager, node.links[at], story))
 }
 
 // Fills the gap in a page with the best story below it, whose own gap is filled in the same way.
 fn Tree.refill(edit self, edit pager: Pager, edit node: Node) {
+  claim every ceiling: Story {
+    if succeeds and (old node).is_under(ceiling) { node.is_under(ceiling) }
+  }
+
+  claim every story: Story {
+    if succeeds and not (old node).may_hold(story) { node.may_be_above(story) }
+  }
+
   at = node.best_link() else return
   link = node.links[at]
   node.hold(link.best)
@@ -123,6 +142,10 @@ fn route_to(node: Node, story: Story) -> Int {
 }
 
 fn Tree.insert(edit self, edit pager: Pager, link: Link, story: Story) -> Link {
+  claim if succeeds {
+    not (result.best.outranks(link.best) and result.best.outranks(story))
+  }
+
   var node = @check_out(edit pager, link)
   if node.links.is_empty() and node.stories.size < @capacity {
     node.hold(story)
@@ -137,12 +160,20 @@ fn Tree.insert(edit self, edit pager: Pager, link: Link, story: Story) -> Link {
 }
 
 fn Tree.displace_weakest(edit self, edit pager: Pager, edit node: Node, story: Story) {
+  proved require node.stories.size > 0 and story.outranks(node.weakest())
+  claim if succeeds {
+    every held in node.stories { held == story or (old node.stories).has(held) }
+  }
+
   weakest = node.remove(node.stories.size - 1)
   node.hold(story)
   @push_down(edit pager, edit node, weakest)
 }
 
 fn Tree.push_down(edit self, edit pager: Pager, edit node: Node, story: Story) {
+  proved require node.may_be_above(story)
+  claim node.stories == old node.stories
+
   match node.route(story.key()) {
     some(at) => node.relink(at, @insert(edit pager, node.links[at], story))
     none => node.branch(@new_leaf(edit pager, story))
@@ -162,6 +193,9 @@ fn Tree.new_page(edit self, edit pager: Pager, from: Key, take node: Node) -> Li
 // Saves a page that has changed, and returns the link that now describes its branch. Every change
 // ends here, so a branch is rebuilt as soon as it's lopsided.
 fn Tree.settle(edit self, edit pager: Pager, link: Link, take node: Node) -> Link {
+  require node.stories.size > 0
+  claim if succeeds { not result.best.outranks((old node).stories[0]) }
+
   if balance.is_lopsided(node, @capacity) { return @rebuild(edit pager, link, node) }
 
   settled = Link { ..link, count: node.count(), best: node.stories[0] }
@@ -172,6 +206,10 @@ fn Tree.settle(edit self, edit pager: Pager, link: Link, take node: Node) -> Lin
 // Builds the branch again in spare pages. Its old pages stay as they are until the commit, so only
 // the link to the new ones goes through the journal.
 fn Tree.rebuild(edit self, edit pager: Pager, link: Link, node: Node) -> Link {
+  claim every ceiling: Story {
+    if succeeds and node.is_under(ceiling) { not result.best.outranks(ceiling) }
+  }
+
   var stories = List<Story>()
   @dismantle(edit pager, link, node, edit stories)
   stories.sort_with((a, b) => a.key().is_before(b.key()))
@@ -179,6 +217,12 @@ fn Tree.rebuild(edit self, edit pager: Pager, link: Link, node: Node) -> Link {
 }
 
 fn Tree.dismantle(edit self, edit pager: Pager, link: Link, node: Node, edit stories: List<Story>) {
+  claim every ceiling: Story {
+    if node.is_under(ceiling) and (every story in old stories { not story.outranks(ceiling) }) {
+      every story in stories { not story.outranks(ceiling) }
+    }
+  }
+
   @nodes.discard(edit pager, link.page)
   stories.extend(node.stories)
   for child in node.links {
@@ -189,6 +233,8 @@ fn Tree.dismantle(edit self, edit pager: Pager, link: Link, node: Node, edit sto
 
 // The stories have to be in publication order, and are used as scratch space.
 fn Tree.build(edit self, edit pager: Pager, edit stories: [Story]) -> Link {
+  claim if succeeds { (old stories).has(result.best) }
+
   from = stories[0].key()
   held = balance.take_best(edit stories, @capacity)
   below = stories.size - held.size
@@ -202,6 +248,8 @@ fn Tree.build(edit self, edit pager: Pager, edit stories: [Story]) -> Link {
 }
 
 fn Tree.check_out(edit self, edit pager: Pager, link: Link) -> Node {
+  claim if succeeds { result.stories.size > 0 and result.stories[0] == link.best }
+
   node = @nodes.check_out(edit pager, link.page)
   if not node.matches(link) { fail Damaged { page: link.page, problem: :mismatched } }
   node
