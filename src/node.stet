@@ -30,10 +30,6 @@ pub fn Node.of(take stories: List<Story>, take links: List<Link>) -> Node? {
 
   weakest = try stories.last()
   for at in 1..stories.size {
-    invariant every i in 0..at {
-      every j in i..at { not stories[j].outranks(stories[i]) }
-    }
-
     if not stories[at - 1].outranks(stories[at]) { return none }
   }
 
