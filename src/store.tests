@@ -98,3 +98,13 @@ test "the pages that a query reports are those that it read from the file" {
   answer = top("db", seconds_window(20, 60), each(1, 10, 100))
   expect answer.pages_read == Disk.read_at.calls.size - reads_before
 }
+
+// If this fails, existing stores may no longer be readable, and the pager's format version has to
+// change.
+test "the file's format stays as it is" {
+  create("db", 3)
+  expect apply("db", List.filled_by(4, at => Change.add(story_at(at, at, -at)))) is none
+  tags_and_checksums = Fs.files["db/pages"].chunks(4096)
+    .map(image => { "{image[4..8].utf8_lossy()} {image.load_le32(0).hex(8)}" })
+  expect tags_and_checksums == ["TOPS be86215d", "INDX 09b77daf", "TREE 70dcd018", "TREE 54cc4f7d"]
+}
