@@ -16,3 +16,14 @@
 5. A rebuild never writes over a page that's still in use, and no page is lost.
 6. Votes that arrive at the same time all count.
 7. A damaged page is reported, and never turned into an answer.
+
+## Other rules
+- Any publication time in the years 0 to 9999 is accepted, in any order, even one in the future. It's
+  kept to the microsecond, and never changes.
+- Adding a number that's already there is refused, even with the same time and score.
+- A vote that would take a score past 64 bits is refused.
+- A window whose start equals its end is empty. One whose start is later is a mistake.
+- Blank lines in a batch are skipped, but count toward the line numbers in messages.
+- A query that meets a damaged page prints no stories. Queries that don't need that page still work.
+- A writer that's waiting keeps new queries out, so votes aren't starved.
+- The file of pages never shrinks. Spare pages are reused by later changes.
