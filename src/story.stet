@@ -39,7 +39,12 @@ pub fn Key.is_before(self, other: Key) -> Bool {
 // A span of publication times, which includes `from` and excludes `before`. Either end may be open.
 pub data Window { from: Moment? = none, before: Moment? = none }
 
-pub fn Window.has(self, time: Moment) -> Bool { not @starts_after(time) and not @ends_by(time) }
+pub fn Window.has(self, time: Moment) -> Bool {
+  claim result
+    == ((if @from is some(from) { from <= time }) and (if @before is some(end) { time < end }))
+
+  not @starts_after(time) and not @ends_by(time)
+}
 
 // Returns whether the window might have a story whose key is at least `low` and is before `high`.
 pub fn Window.meets(self, low: Key, high: Key?) -> Bool {
