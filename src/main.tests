@@ -225,6 +225,7 @@ test "two commands at once act as if one ran after the other" (
   first: Concurrent,
   second: Concurrent,
 ) with scenarios {
+  set_time_limit(120s)
   with_deep_store(() => check_concurrent(first.arguments, second.arguments, reads: whole_state))
 }
 
