@@ -36,6 +36,11 @@ fn seal_header(page_count: PageNumber, spare_list: PageNumber, roots: [Int]) -> 
 }
 
 pub fn create(folder: Path, roots: [Int]) {
+  // A store is never created beside a journal.
+  claim before io.save_new(_, _) {
+    any io.exists(path) returned false { path == journal.path_in(folder) }
+  }
+
   io.make_folders(folder)
 
   // A journal that was left behind would be copied over the new store.

@@ -90,6 +90,14 @@ test "a reader sees an unfinished change, and the next writer finishes it" {
   expect stored_values() == [12, 78, 30] and not Fs.files.has("db/journal")
 }
 
+test "a store isn't created beside a journal that was left behind" {
+  leave_a_journal()
+  io.remove("db/pages")
+  before = copy Fs.files
+  expect create("db", [0]) fails Refusal.store_exists
+  expect Fs.files == before
+}
+
 test "a journal that's damaged or cut short is reported, and never copied" {
   leave_a_journal()
   before = copy Fs.files["db/pages"]
