@@ -1,6 +1,7 @@
 // Each test forges a store whose checksums are right, as a bug in the engine would leave it.
 import system { FakeDisk }
 import ./helpers { story_at }
+import ./page { Pointer }
 import ./store { Change }
 
 with Fs, Disk, FileInfo, FileControl = FakeDisk.new()
@@ -21,7 +22,7 @@ fn start() {
 // Sets one word of a page, and seals the page again.
 fn forge(number: PageNumber, kind: page.Kind, position: Int, value: Int) {
   edit image = Fs.files["db/pages"][number * page.size..(number + 1) * page.size]
-  var stored = page.unseal(number, kind, copy image)
+  var stored = page.unseal(Pointer { page: number }, kind, copy image)
   var words = List.filled_by(page.max_words, _ => stored.next())
   words[position] = value
   image.copy_from(page.seal(number, kind, words))

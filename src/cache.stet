@@ -1,6 +1,6 @@
 // Keeps the pages that a transaction has decoded, so that a batch reads and writes each just once.
 // A page is checked out to be worked on, and then put back, saved or discarded.
-import ./page { Damaged, Kind, PageNumber, Words }
+import ./page { Damaged, Kind, PageNumber, Pointer, Words }
 import ./pager { Pager }
 
 pub trait Paged: Owned {
@@ -15,7 +15,7 @@ pub fn Cache.new<T: Paged>() -> Cache<T> { Cache<T> {} }
 
 pub fn Cache.check_out(edit self, edit pager: Pager, number: PageNumber) -> T {
   @held.swap_remove(number) else {
-    var words = pager.read(number, T.kind)
+    var words = pager.read(Pointer { page: number }, T.kind)
     T.read(edit words)
   }
 }

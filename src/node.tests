@@ -1,9 +1,10 @@
 import ./helpers { story_at }
+import ./page { Pointer }
 
 fn link_to(best: Story) -> Link { Link { page: 7, from: best.key(), count: 4, best } }
 
 fn read_back(words: [Int]) -> Node {
-  var stored = page.unseal(1, :stories, page.seal(1, :stories, words))
+  var stored = page.unseal(Pointer { page: 1 }, :stories, page.seal(1, :stories, words))
   Node.read(edit stored)
 }
 

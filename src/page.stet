@@ -11,8 +11,25 @@ const tag_at = 4
 const number_at = 8
 const words_at = 16
 
-// The bound keeps a page's offset within what a file can have.
-pub type PageNumber = Int where 0 <= it < 1 << 50
+// The bound leaves room for a checksum in the same word.
+pub type PageNumber = Int where 0 <= it < 1 << 32
+
+// How one page leads to another. A page that a lost write left out of date still has a valid
+// checksum, so the pointer says which checksum to expect.
+pub data Pointer { page: PageNumber, checksum: u32 = unrecorded }
+
+// Nothing points to the header, and format 1 kept no checksums in its pointers.
+const unrecorded: u32 = 0
+
+pub fn Pointer.word(self) -> Int { Int.wrap(u64(@checksum) << 32 | u64(@page)) }
+
+pub fn Pointer.from_word(word: Int) -> Pointer {
+  Pointer { page: u32.wrap(word), checksum: u32.wrap(word >> 32) }
+}
+
+pub proof fn a_pointer_reads_back(pointer: Pointer) {
+  claim Pointer.from_word(pointer.word()) == pointer
+}
 
 pub table Kind | tag: Str {
   header       | "TOPS"
@@ -25,6 +42,7 @@ pub table Problem | message: Str {
   cut_short       | "it's missing or cut short"
   bad_checksum    | "its checksum is wrong"
   misplaced       | "it belongs somewhere else"
+  out_of_date     | "it and the page that leads to it are from different changes"
   malformed       | "it holds an impossible value"
   out_of_order    | "its contents are out of order"
   mismatched      | "it isn't what the page above it describes"
@@ -56,6 +74,12 @@ pub fn number_of(image: [u8]) -> PageNumber? {
   PageNumber.of(try image.le_i64(number_at))
 }
 
+pub fn pointer_to(number: PageNumber, image: [u8]) -> Pointer {
+  require image.size == size
+
+  Pointer { page: number, checksum: image.load_le32(0) }
+}
+
 fn checksum(image: [u8]) -> u32 {
   require image.size == size
 
@@ -66,10 +90,23 @@ fn checksum(image: [u8]) -> u32 {
 pub type Words { pub readonly page: PageNumber, image: List<u8>, at: Size = words_at }
   where at <= size
 
-pub fn unseal(number: PageNumber, kind: Kind, take image: List<u8>) -> Words {
+pub fn unseal(pointer: Pointer, kind: Kind, take image: List<u8>) -> Words {
+  // No words are read from an image that's damaged, or that isn't the one that was pointed to.
+  claim if succeeds {
+    result.image == old image
+      and result.image.size == size
+      and result.image.load_le32(0) == checksum(result.image)
+      and (pointer.checksum == unrecorded or pointer.checksum == checksum(result.image))
+  }
+
+  number = pointer.page
   found = number_of(image) else fail Damaged { page: number, problem: :bad_checksum }
   if found != number or image.slice(tag_at, number_at) != kind.tag.bytes {
     fail Damaged { page: number, problem: :misplaced }
+  }
+
+  if pointer.checksum != unrecorded and pointer != pointer_to(number, image) {
+    fail Damaged { page: number, problem: :out_of_date }
   }
 
   Words { page: number, image }
@@ -95,6 +132,8 @@ pub fn Words.next_between(edit self, low: Int, high: Int) -> Int {
 pub fn Words.next_page(edit self) -> PageNumber {
   PageNumber.of(@next()) else fail @damaged(:malformed)
 }
+
+pub fn Words.next_pointer(edit self) -> Pointer { Pointer.from_word(@next()) }
 
 pub fn Words.next_moment(edit self) -> Moment {
   Moment.checked_from_micros(@next()) else fail @damaged(:malformed)

@@ -6,10 +6,14 @@
 // it yet. Every other write waits in memory, and goes through the journal.
 import io
 import ./journal
-import ./page { Damaged, Kind, PageNumber, Words }
+import ./page { Damaged, Kind, PageNumber, Pointer, Words }
 
-const format_version = 1
+// Format 1 is format 2 with no checksums in its pointers. They're filled in as pages are written.
+const format_version = 2
+const oldest_format = 1
+
 const max_listed = page.max_words - 2
+const no_list = Pointer { page: 0 }
 
 pub type Access = reading | changing
 
@@ -18,19 +22,19 @@ pub type Refusal = no_store | store_exists | unknown_format(Int)
 pub type Pager {
   folder: Path,
   file: io.File,
-  journaled: journal.Images,        // These take the place of what the file has.
-  fresh: Set<PageNumber> = Set(),   // the pages that this transaction allocated
+  journaled: journal.Images,  // These take the place of what the file has.
+  fresh: Set<PageNumber> = Set(),  // the pages that this transaction allocated
   reusable: List<PageNumber> = [],  // spare pages that the last commit doesn't use either
   released: List<PageNumber> = [],  // These can't be reused until this transaction has committed.
-  next_spare_list: PageNumber = 0,  // the first list that hasn't been read, or 0 if there's none
+  next_spare_list: Pointer = no_list,  // the first list that hasn't been read
   pub readonly page_count: PageNumber = 1,
   pub readonly pages_read: Int = 0,
 }
 
 fn pages_path(folder: Path) -> Path { "{folder}/pages" }
 
-fn seal_header(page_count: PageNumber, spare_list: PageNumber, roots: [Int]) -> List<u8> {
-  var words: List<Int> = [format_version, page_count, spare_list]
+fn seal_header(page_count: PageNumber, spare_list: Pointer, roots: [Int]) -> List<u8> {
+  var words: List<Int> = [format_version, page_count, spare_list.word()]
   words.extend(roots)
   page.seal(0, :header, words)
 }
@@ -45,7 +49,8 @@ pub fn create(folder: Path, roots: [Int]) {
 
   // A journal that was left behind would be copied over the new store.
   if io.exists(journal.path_in(folder)) { fail Refusal.store_exists }
-  io.save_new(pages_path(folder), seal_header(1, 0, roots)) catch io.Error { reason: :exists, .. } {
+  header = seal_header(1, no_list, roots)
+  io.save_new(pages_path(folder), header) catch io.Error { reason: :exists, .. } {
     fail Refusal.store_exists
   }
 }
@@ -60,11 +65,11 @@ pub fn open(folder: Path, access: Access) -> (Pager, Words) {
 
   // A reader writes nothing, so it reads an unfinished change from the journal itself.
   var pager = Pager { folder, file, journaled: journal.read(folder) else Map() }
-  var header = pager.read(0, :header)
+  var header = pager.read(Pointer { page: 0 }, :header)
   version = header.next()
-  if version != format_version { fail Refusal.unknown_format(version) }
+  if not oldest_format <= version <= format_version { fail Refusal.unknown_format(version) }
   pager.page_count = header.next_page()
-  pager.next_spare_list = header.next_page()
+  pager.next_spare_list = header.next_pointer()
   if access is :changing { pager.drop_abandoned_pages() }
   (pager, header)
 }
@@ -90,19 +95,20 @@ fn Pager.drop_abandoned_pages(self) {
   if size > wanted { @file.resize(wanted) }
 }
 
-pub fn Pager.read(edit self, number: PageNumber, kind: Kind) -> Words {
+pub fn Pager.read(edit self, pointer: Pointer, kind: Kind) -> Words {
   claim @pages_read == old @pages_read + 1
 
   @pages_read += 1
-  if @journaled.get(number) is some(image) { return page.unseal(number, kind, image) }
+  number = pointer.page
+  if @journaled.get(number) is some(image) { return page.unseal(pointer, kind, image) }
   image = @file.read_exact(number * page.size, page.size)
     else fail Damaged { page: number, problem: :cut_short }
-  page.unseal(number, kind, image)
+  page.unseal(pointer, kind, image)
 }
 
 // Returns a spare page, or else a new one. The caller has to write it or release it.
 pub fn Pager.allocate(edit self) -> PageNumber {
-  while @reusable.is_empty() and @next_spare_list != 0 { @read_spare_list() }
+  while @reusable.is_empty() and @next_spare_list != no_list { @read_spare_list() }
   number = @reusable.pop() else {
     @page_count += 1
     @page_count - 1
@@ -120,13 +126,13 @@ pub fn Pager.release(edit self, number: PageNumber) {
   if @fresh.has(number) { @reusable.push(number) } else { @released.push(number) }
 }
 
-// The spare pages are listed in a chain of pages. Each has the next one's number, a count, and that
+// The spare pages are listed in a chain of pages. Each has a pointer to the next, a count, and that
 // many page numbers. The pages of the chain are spare too, once they've been read.
 fn Pager.read_spare_list(edit self) {
-  list = @next_spare_list
-  var words = @read(list, :spare_list)
+  list = @next_spare_list.page
+  var words = @read(@next_spare_list, :spare_list)
   if @released.has(list) { fail words.damaged(:malformed) }
-  @next_spare_list = words.next_page()
+  @next_spare_list = words.next_pointer()
   for _ in 0..words.next_between(0, max_listed) {
     @reusable.push(words.next_between(1, @page_count - 1))
   }
@@ -141,28 +147,30 @@ fn Pager.write_spare_lists(edit self) {
   }
 
   for group in (@reusable.take() + @released.take()).chunks(max_listed + 1) {
-    var words: List<Int> = [@next_spare_list, group.size - 1]
+    var words: List<Int> = [@next_spare_list.word(), group.size - 1]
     for number in group[1..] { words.push(number) }
-    @write(group[0], :spare_list, words)
-    @next_spare_list = group[0]
+    @next_spare_list = @write(group[0], :spare_list, words)
   }
 }
 
 // Reads the whole chain, and returns every spare page.
 pub fn Pager.spare_pages(edit self) -> List<PageNumber> {
-  while @next_spare_list != 0 { @read_spare_list() }
+  while @next_spare_list != no_list { @read_spare_list() }
   @reusable + @released
 }
 
-pub fn Pager.write(edit self, number: PageNumber, kind: Kind, words: [Int]) {
+pub fn Pager.write(edit self, number: PageNumber, kind: Kind, words: [Int]) -> ignorable Pointer {
   claim if not (old @fresh).has(number) { io.File.write_at never called }
 
   image = page.seal(number, kind, words)
+  pointer = page.pointer_to(number, image)
   if @fresh.has(number) {
     @file.write_at(number * page.size, image)
   } else {
     @journaled[number] = image
   }
+
+  pointer
 }
 
 // Makes every write durable, or none of them. If the disk fails once the journal is saved, the

@@ -9,7 +9,7 @@ fn add_one_and_append(value: Int) -> io.Error? {
   var (pager, roots) = open("db", :changing)
   var pages = List.filled_by(roots.next(), _ => Int(roots.next_page()))
   for number in pages {
-    var words = pager.read(number, :index)
+    var words = pager.read(Pointer { page: number }, :index)
     pager.write(number, :index, [words.next() + 1])
   }
 
@@ -22,7 +22,7 @@ fn add_one_and_append(value: Int) -> io.Error? {
 fn stored_values() -> List<Int> {
   var (pager, roots) = open("db", :reading)
   List.filled_by(roots.next(), _ => {
-    var words = pager.read(roots.next_page(), :index)
+    var words = pager.read(roots.next_pointer(), :index)
     words.next()
   })
 }
@@ -79,7 +79,7 @@ fn leave_a_journal() {
   start_with_two_pages()
   var (pager, _) = open("db", :changing)
   pager.write(2, :index, [77])
-  pager.journaled[0] = seal_header(pager.page_count, 0, [2, 1, 2])
+  pager.journaled[0] = seal_header(pager.page_count, no_list, [2, 1, 2])
   journal.save("db", pager.journaled)
 }
 
@@ -118,8 +118,9 @@ test "a file that's cut short, or from another version, is refused" {
   Fs.files["db/pages"].truncate(2 * page.size + 5)
   expect stored_values() fails Damaged { page: 2, problem: :cut_short }
   expect add_one_and_append(30) fails Damaged { page: 2, problem: :cut_short }
-  Fs.files["db/pages"] = page.seal(0, :header, [2])
-  expect stored_values() fails Refusal.unknown_format(2)
+  version = each(0, 3)
+  Fs.files["db/pages"] = page.seal(0, :header, [version])
+  expect stored_values() fails Refusal.unknown_format(version)
 }
 
 // Moves each value to another page, as a rebuild does.
@@ -128,7 +129,7 @@ fn move_every_page() -> io.Error? {
   pages = List.filled_by(roots.next(), _ => roots.next_page())
   var moved: List<Int> = [pages.size]
   for number in pages {
-    var words = pager.read(number, :index)
+    var words = pager.read(Pointer { page: number }, :index)
     pager.release(number)
     spare = pager.allocate()
     expect not pages.has(spare)
@@ -150,6 +151,20 @@ test "released pages are reused by later transactions, so the file stops growing
   expect stored_values() == [11, 20]
   (spare, total) = spare_and_total()
   expect spare.size == 3 and total == 6
+}
+
+test "a list of spare pages that a lost write left out of date isn't used" {
+  start_with_two_pages()
+  expect move_every_page() is none
+  var (first, _) = open("db", :reading)
+  list = first.next_spare_list.page
+  _ = take first
+
+  // It once listed the pages that are now in use.
+  stale = page.seal(list, :spare_list, [0, 2, 3, 4])
+  Fs.files["db/pages"][list * page.size..(list + 1) * page.size].copy_from(stale)
+  expect add_one_and_append(30) fails Damaged { page: list, problem: :out_of_date }
+  expect stored_values() == [11, 20]
 }
 
 test "a power cut while pages are reused loses no value and no page" {

@@ -1,6 +1,7 @@
 import random
 import system { FakeDisk }
 import ./helpers { seconds_window, sort_whole_window, story_at }
+import ./page
 
 with Fs, Disk, FileInfo, FileControl = FakeDisk.new()
 
@@ -99,12 +100,38 @@ test "the pages that a query reports are those that it read from the file" {
   expect answer.pages_read == Disk.read_at.calls.size - reads_before
 }
 
+fn tags_and_checksums() -> List<Text> {
+  Fs.files["db/pages"].chunks(4096)
+    .map(image => { "{image[4..8].utf8_lossy()} {image.load_le32(0).hex(8)}" })
+}
+
 // If this fails, existing stores may no longer be readable, and the pager's format version has to
 // change.
 test "the file's format stays as it is" {
   create("db", 3)
   expect apply("db", List.filled_by(4, at => Change.add(story_at(at, at, -at)))) is none
-  tags_and_checksums = Fs.files["db/pages"].chunks(4096)
-    .map(image => { "{image[4..8].utf8_lossy()} {image.load_le32(0).hex(8)}" })
-  expect tags_and_checksums == ["TOPS be86215d", "INDX 09b77daf", "TREE 70dcd018", "TREE 54cc4f7d"]
+  expect tags_and_checksums()
+    == ["TOPS b07d5199", "INDX 09b77daf", "TREE 70dcd018", "TREE 54cc4f7d"]
+}
+
+// Writes the same four stories as format 1 stored them.
+fn write_format_1() {
+  (one, two, three) = (1_000_000, 2_000_000, 3_000_000)
+  Fs.files["db/pages"] = concat([
+    page.seal(0, :header, [1, 4, 0, 3, 1, 2, 0, 0, 4, 0, 0, 0, 1, 0]),
+    page.seal(1, :index, [0, 4, 0, 0, 1, one, 2, two, 3, three]),
+    page.seal(2, :stories, [3, 1, 0, 0, 0, 1, one, -1, 2, two, -2, 3, three, 3, 1, 3, three, -3]),
+    page.seal(3, :stories, [1, 0, 3, three, -3]),
+  ])
+
+  expect tags_and_checksums()
+    == ["TOPS be86215d", "INDX 09b77daf", "TREE 70dcd018", "TREE 54cc4f7d"]
+}
+
+test "a store in format 1 can still be read and changed" {
+  write_format_1()
+  var model = List.filled_by(4, at => story_at(at, at, -at))
+  expect everything() == model and check("db").stories == 4
+  expect_like_the_model(edit model, [:vote(3, 9)])
+  expect_like_the_model(edit model, List.filled_by(20, at => Change.add(story_at(at + 4, at, at))))
 }

@@ -6,7 +6,7 @@
 import ./balance
 import ./cache { Cache }
 import ./node { Capacity, Link, Node }
-import ./page { Damaged, Words }
+import ./page { Damaged, Pointer, Words }
 import ./pager { Pager }
 import ./story { Key, Story }
 
@@ -257,7 +257,7 @@ fn Tree.check_out(edit self, edit pager: Pager, link: Link) -> Node {
 
 // Reads a committed page, and doesn't keep it.
 pub fn read_node(edit pager: Pager, link: Link) -> Node {
-  var words = pager.read(link.page, :stories)
+  var words = pager.read(Pointer { page: link.page }, :stories)
   node = Node.read(edit words)
   if not node.matches(link) { fail words.damaged(:mismatched) }
   node
