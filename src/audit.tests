@@ -19,13 +19,18 @@ fn start() {
   expect store.check("db").tree_pages == 2
 }
 
-// Sets one word of a page, and seals the page again.
+// Sets one word of a page, and seals it and the pages above it again.
 fn forge(number: PageNumber, kind: page.Kind, position: Int, value: Int) {
   edit image = Fs.files["db/pages"][number * page.size..(number + 1) * page.size]
   var stored = page.unseal(Pointer { page: number }, kind, copy image)
   var words = List.filled_by(page.max_words, _ => stored.next())
   words[position] = value
-  image.copy_from(page.seal(number, kind, words))
+  sealed = page.seal(number, kind, words)
+  image.copy_from(sealed)
+  pointer = page.pointer_to(number, sealed).word()
+  if number == leaf_page { forge(top_page, :stories, 11, pointer) }
+  if number == top_page { forge(header, :header, 5, pointer) }
+  if number == index_page { forge(header, :header, 12, pointer) }
 }
 
 test "a story that outranks one above it is found" {

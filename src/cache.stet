@@ -7,15 +7,17 @@ pub trait Paged: Owned {
   const kind: Kind
   read(edit words: Words) -> Self fails Damaged
   words(self) -> List<Int>
+  children(self) -> List<Pointer>
+  set_child(edit self, at: Int, child: Pointer)
 }
 
 pub type Cache<T: Paged> { held: Map<PageNumber, T> = Map(), changed: Set<PageNumber> = Set() }
 
 pub fn Cache.new<T: Paged>() -> Cache<T> { Cache<T> {} }
 
-pub fn Cache.check_out(edit self, edit pager: Pager, number: PageNumber) -> T {
-  @held.swap_remove(number) else {
-    var words = pager.read(Pointer { page: number }, T.kind)
+pub fn Cache.check_out(edit self, edit pager: Pager, pointer: Pointer) -> T {
+  @held.swap_remove(pointer.page) else {
+    var words = pager.read(pointer, T.kind)
     T.read(edit words)
   }
 }
@@ -34,12 +36,28 @@ pub fn Cache.discard(edit self, edit pager: Pager, number: PageNumber) {
   pager.release(number)
 }
 
-// Hands the changed pages to the pager, in the order that they have in the file.
-pub fn Cache.flush(edit self, edit pager: Pager) {
-  for number in @changed.keys().sorted() {
-    contents = @held.swap_remove(number) else panic("a changed page is still checked out")
-    pager.write(number, T.kind, contents.words())
+// Hands the changed pages to the pager, and returns the new pointer to the root.
+pub fn Cache.flush(edit self, edit pager: Pager, root: Pointer) -> Pointer {
+  flushed = @flush_branch(edit pager, root)
+  if not @changed.is_empty() {
+    panic("a changed page is checked out, or nothing leads to it")
   }
 
-  @changed.clear()
+  flushed
+}
+
+// A page holds its children's checksums, so it's written after them, and whenever one of them is.
+// The way to a changed page is all in the cache, since it was checked out on the way down.
+fn Cache.flush_branch(edit self, edit pager: Pager, pointer: Pointer) -> Pointer {
+  var contents = @held.swap_remove(pointer.page) else return pointer
+  var has_changed = @changed.swap_remove(pointer.page)
+  for at, child in contents.children() {
+    flushed = @flush_branch(edit pager, child)
+    if flushed != child {
+      contents.set_child(at, flushed)
+      has_changed = true
+    }
+  }
+
+  if has_changed { pager.write(pointer.page, T.kind, contents.words()) } else { pointer }
 }

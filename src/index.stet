@@ -2,14 +2,14 @@
 // priority search tree. It doesn't say which page holds the story, so no vote has to change it.
 import ./cache { Cache, Paged }
 import ./node { Capacity, max_stories }
-import ./page { Damaged, PageNumber, Words }
+import ./page { Damaged, PageNumber, Pointer, Words }
 import ./pager { Pager }
 import ./story { Key, Number }
 
 const max_entries = (page.max_words - 2) / 2
 
-// In a leaf, the value is a time in microseconds. Above, it's the page that has the numbers from
-// this one up to the next entry's. Each level above the leaves starts at 0.
+// In a leaf, the value is a time in microseconds. Above, it points to the page that has the numbers
+// from this one up to the next entry's. Each level above the leaves starts at 0.
 data Entry { number: Number, value: Int }
 
 // Leaves are at level 0.
@@ -28,7 +28,7 @@ IndexPage is Paged {
     level = Size.of(words.next()) else fail words.damaged(:malformed)
     entries = List.filled_by(words.next_between(1, max_entries), _ => Entry {
       number: words.next_between(0, Int.max_value()),
-      value: if level == 0 { words.next_moment().micros() } else { words.next_page() },
+      value: if level == 0 { words.next_moment().micros() } else { words.next() },
     })
 
     for at in 1..entries.size {
@@ -37,6 +37,12 @@ IndexPage is Paged {
 
     IndexPage { level, entries }
   }
+
+  fn children(self) -> List<Pointer> {
+    if @level == 0 { [] } else { @entries.map(entry => entry.pointer()) }
+  }
+
+  fn set_child(edit self, at: Int, child: Pointer) { @entries[at].value = child.word() }
 }
 
 // Returns how many entries have this number or a lower one.
@@ -48,9 +54,13 @@ fn Entry.published(self) -> Moment {
   Moment.checked_from_micros(@value) else panic("a leaf's times are checked as it's read")
 }
 
-data Place { page: PageNumber, level: Size }
+fn Entry.pointer(self) -> Pointer { Pointer.from_word(@value) }
 
-fn Place.child(self, entry: Entry) -> Place { Place { page: entry.value, level: @level - 1 } }
+data Place { pointer: Pointer, level: Size }
+
+fn Place.child(self, entry: Entry) -> Place {
+  Place { pointer: entry.pointer(), level: @level - 1 }
+}
 
 pub type Index { entries_per_page: Int, root: Place? = none, pages: Cache<IndexPage> = Cache.new() }
 
@@ -61,24 +71,26 @@ pub fn Index.new(capacity: Capacity) -> Index {
 
 pub fn Index.open(edit roots: Words, capacity: Capacity) -> Index {
   var index = Index.new(capacity)
-  (number, level) = (roots.next_page(), roots.next_between(0, 64))
-  if number != 0 { index.root = Place { page: number, level } }
+  (pointer, level) = (roots.next_pointer(), roots.next_between(0, 64))
+  if pointer.page != 0 { index.root = Place { pointer, level } }
   index
 }
 
 // Returns the words that `open` reads.
 pub fn Index.roots(self) -> List<Int> {
-  if @root is some(root) { [root.page, root.level] } else { [0, 0] }
+  if @root is some(root) { [root.pointer.word(), root.level] } else { [0, 0] }
 }
 
-pub fn Index.flush(edit self, edit pager: Pager) { @pages.flush(edit pager) }
+pub fn Index.flush(edit self, edit pager: Pager) {
+  if edit @root is some(root) { root.pointer = @pages.flush(edit pager, root.pointer) }
+}
 
 pub fn Index.find(edit self, edit pager: Pager, number: Number) -> Key? {
   var place = try @root
   loop {
     contents = @check_out(edit pager, place)
     up_to: Entry? = contents.entries.get(contents.count_up_to(number) - 1)
-    @pages.put_back(place.page, contents)
+    @pages.put_back(place.pointer.page, contents)
     nearest = try up_to
     if place.level == 0 {
       if nearest.number != number { return none }
@@ -93,14 +105,15 @@ pub fn Index.find(edit self, edit pager: Pager, number: Number) -> Key? {
 pub fn Index.add(edit self, edit pager: Pager, key: Key) {
   entry = Entry { number: key.number, value: key.published.micros() }
   root = @root else {
-    @root = Place { page: @new_page(edit pager, 0, [entry]).value, level: 0 }
+    @root = Place { pointer: @new_page(edit pager, 0, [entry]).pointer(), level: 0 }
     return
   }
 
   upper_half = @insert(edit pager, root, entry, is_last: true) else return
-  lower_half = Entry { number: 0, value: root.page }
+  lower_half = Entry { number: 0, value: root.pointer.word() }
   level = root.level + 1
-  @root = Place { page: @new_page(edit pager, level, [lower_half, upper_half]).value, level }
+  above = @new_page(edit pager, level, [lower_half, upper_half])
+  @root = Place { pointer: above.pointer(), level }
 }
 
 // Returns the entry for a new page, if this one had to be split. `is_last` says whether it's the
@@ -113,12 +126,12 @@ fn Index.insert(edit self, edit pager: Pager, place: Place, entry: Entry, is_las
     some(entry)
   } else {
     above = contents.entries.get(at - 1)
-      else fail Damaged { page: place.page, problem: :mismatched }
+      else fail Damaged { page: place.pointer.page, problem: :mismatched }
     @insert(edit pager, place.child(above), entry, is_at_end)
   }
 
   new_entry = added else {
-    @pages.put_back(place.page, contents)
+    @pages.put_back(place.pointer.page, contents)
     return none
   }
 
@@ -130,14 +143,15 @@ fn Index.insert(edit self, edit pager: Pager, place: Place, entry: Entry, is_las
     split = @new_page(edit pager, place.level, contents.entries.split_off(kept))
   }
 
-  @pages.save(place.page, contents)
+  @pages.save(place.pointer.page, contents)
   split
 }
 
 // Returns the entry that leads to the new page.
 fn Index.new_page(edit self, edit pager: Pager, level: Size, take entries: List<Entry>) -> Entry {
-  entry = Entry { number: entries[0].number, value: pager.allocate() }
-  @pages.save(entry.value, IndexPage { level, entries })
+  pointer = Pointer { page: pager.allocate() }
+  entry = Entry { number: entries[0].number, value: pointer.word() }
+  @pages.save(pointer.page, IndexPage { level, entries })
   entry
 }
 
@@ -161,10 +175,10 @@ fn Index.collect(
   first = contents.entries[0].number
   starts_right = if place.level == 0 { first >= low } else { first == low }
   if not starts_right or (keys.last() is some(previous) and previous.number >= low) {
-    fail Damaged { page: place.page, problem: :mismatched }
+    fail Damaged { page: place.pointer.page, problem: :mismatched }
   }
 
-  pages.push(place.page)
+  pages.push(place.pointer.page)
   for entry in contents.entries {
     if place.level == 0 {
       keys.push(Key { published: entry.published(), number: entry.number })
@@ -173,11 +187,14 @@ fn Index.collect(
     }
   }
 
-  @pages.put_back(place.page, contents)
+  @pages.put_back(place.pointer.page, contents)
 }
 
 fn Index.check_out(edit self, edit pager: Pager, place: Place) -> IndexPage {
-  contents = @pages.check_out(edit pager, place.page)
-  if contents.level != place.level { fail Damaged { page: place.page, problem: :mismatched } }
+  contents = @pages.check_out(edit pager, place.pointer)
+  if contents.level != place.level {
+    fail Damaged { page: place.pointer.page, problem: :mismatched }
+  }
+
   contents
 }

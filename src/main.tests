@@ -145,6 +145,24 @@ test "a damaged page is reported, and no part of an answer is printed" with scen
   })
 }
 
+test "a vote that the disk lost is reported, and the old score isn't printed" with scenarios {
+  scenarios.run(main, autostart: false, () => {
+    succeed("db init --per-page 3")
+    batch = List.filled_by(6, at => "add {at + 1} {at + 1} {90 - 10 * at}\n").join("")
+    expect run_command("db apply", input: batch) == CommandResult {}
+    before = read_file_bytes("db/pages") else panic("the store has no pages")
+    succeed("db vote 6 15")
+    var pages = read_file_bytes("db/pages") else panic("the store has no pages")
+    pages[3 * page.size..4 * page.size].copy_from(before[3 * page.size..4 * page.size])
+    write_file("db/pages", pages)
+
+    message = "page 3 is damaged: it and the page that leads to it are from different changes"
+    for command in ["db top", "db show 6", "db vote 6 1", "db check"] {
+      expect run_command(command) == failure(4, message)
+    }
+  })
+}
+
 // A vote syncs its journal, then the folder, and then the pages.
 table FailedSync | good_syncs: Int | exit_code: Int | message: Str                                       | ranking: Str {
   of_journal     | 0               | 3              | "db/journal"                                       | "1 2 3 4 5"

@@ -19,7 +19,7 @@ pub type PageNumber = Int where 0 <= it < 1 << 32
 pub data Pointer { page: PageNumber, checksum: u32 = unrecorded }
 
 // Nothing points to the header, and format 1 kept no checksums in its pointers.
-const unrecorded: u32 = 0
+pub const unrecorded: u32 = 0
 
 pub fn Pointer.word(self) -> Int { Int.wrap(u64(@checksum) << 32 | u64(@page)) }
 

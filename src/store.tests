@@ -111,7 +111,7 @@ test "the file's format stays as it is" {
   create("db", 3)
   expect apply("db", List.filled_by(4, at => Change.add(story_at(at, at, -at)))) is none
   expect tags_and_checksums()
-    == ["TOPS b07d5199", "INDX 09b77daf", "TREE 70dcd018", "TREE 54cc4f7d"]
+    == ["TOPS 06f41b24", "INDX 09b77daf", "TREE d348bc2f", "TREE 54cc4f7d"]
 }
 
 // Writes the same four stories as format 1 stored them.

@@ -6,7 +6,7 @@
 import ./balance
 import ./cache { Cache }
 import ./node { Capacity, Link, Node }
-import ./page { Damaged, Pointer, Words }
+import ./page { Damaged, Words }
 import ./pager { Pager }
 import ./story { Key, Story }
 
@@ -31,7 +31,11 @@ pub fn Tree.roots(self) -> List<Int> {
   roots
 }
 
-pub fn Tree.flush(edit self, edit pager: Pager) { @nodes.flush(edit pager) }
+pub fn Tree.flush(edit self, edit pager: Pager) {
+  if edit @root is some(root) {
+    root.checksum = @nodes.flush(edit pager, root.pointer()).checksum
+  }
+}
 
 // The tree mustn't already have a story with this number.
 pub fn Tree.add(edit self, edit pager: Pager, story: Story) {
@@ -82,7 +86,7 @@ fn Tree.move(edit self, edit pager: Pager, link: Link, stale: Story, story: Stor
     at = route_to(node, stale)
     moved = @move(edit pager, node.links[at], stale, story)
 
-    // Most votes end here, and rewrite only the page that holds their story.
+    // Most votes end here, and move no story from one page to another.
     if moved == node.links[at] {
       @nodes.put_back(link.page, node)
       return link
@@ -250,14 +254,14 @@ fn Tree.build(edit self, edit pager: Pager, edit stories: [Story]) -> Link {
 fn Tree.check_out(edit self, edit pager: Pager, link: Link) -> Node {
   claim if succeeds { result.stories.size > 0 and result.stories[0] == link.best }
 
-  node = @nodes.check_out(edit pager, link.page)
+  node = @nodes.check_out(edit pager, link.pointer())
   if not node.matches(link) { fail Damaged { page: link.page, problem: :mismatched } }
   node
 }
 
 // Reads a committed page, and doesn't keep it.
 pub fn read_node(edit pager: Pager, link: Link) -> Node {
-  var words = pager.read(Pointer { page: link.page }, :stories)
+  var words = pager.read(link.pointer(), :stories)
   node = Node.read(edit words)
   if not node.matches(link) { fail words.damaged(:mismatched) }
   node

@@ -91,8 +91,8 @@ test "a page that a lost write left out of date is noticed" {
   stale = copy Fs.files["db/pages"][page.size..]
   add_all([story_at(2, 10, 1)])
   Fs.files["db/pages"][page.size..].copy_from(stale)
-  expect layout() fails Damaged { page: 1, problem: :mismatched }
-  expect add_all([story_at(3, 10, 1)]) fails Damaged { page: 1, problem: :mismatched }
+  expect layout() fails Damaged { page: 1, problem: :out_of_date }
+  expect add_all([story_at(3, 10, 1)]) fails Damaged { page: 1, problem: :out_of_date }
 }
 
 fn rescore(story: Story, score: Int) {
@@ -129,13 +129,16 @@ test "a story that draws level passes only those with higher numbers" {
   expect layout().levels == [[[2, 1, 3]], [[4]]]
 }
 
-test "a vote that moves a story within its page writes just that page and the header" {
+test "a vote that moves a story within its page writes just that page and those above it" {
   start_with_four()
-  add_all([story_at(5, 5, 50), story_at(6, 6, 40)])
+  add_all(List.filled_by(4, at => story_at(at + 5, at + 5, 50 - 10 * at)))
+  before = layout()
+  expect before.levels == [[[1, 2, 3]], [[4, 5], [6, 7, 8]]]
   writes_before = Disk.write_at.calls.size
-  rescore(story_at(6, 6, 40), 55)
+  rescore(story_at(8, 8, 20), 35)
   written = Disk.write_at.calls[writes_before..].map(call => call.args.at)
-  expect written == [0, 2 * page.size, 0]  // the journal, the leaf and the header
+  (top, leaf) = (before.pages[0] * page.size, before.pages[2] * page.size)
+  expect written == [0, leaf, top, 0]  // The journal is first, and the header is last.
 }
 
 test "a story that isn't there isn't found" {
