@@ -1,7 +1,7 @@
 import random
 import system { FakeDisk }
 import ./helpers { seconds_window, sort_whole_window, story_at }
-import ./page
+import ./page { Damaged }
 
 with Fs, Disk, FileInfo, FileControl = FakeDisk.new()
 
@@ -98,6 +98,55 @@ test "the pages that a query reports are those that it read from the file" {
   reads_before = Disk.read_at.calls.size
   answer = top("db", seconds_window(20, 60), each(1, 10, 100))
   expect answer.pages_read == Disk.read_at.calls.size - reads_before
+}
+
+data Version { stories: List<Story>, images: List<List<u8>> }
+
+// Makes changes that split the index, rebuild branches and reuse spare pages. Returns the store as
+// each of them left it.
+fn history(edit rng: random.Rng) -> List<Version> {
+  create("db", 3)
+  var model = List<Story>(), versions = List<Version>()
+  for round in 0..5 {
+    var changes = List.filled_by(if round < 4 { 6 } else { 0 }, at => {
+      Change.add(story_at(4 * at + round, 6 * round + at, rng.below(9)))
+    })
+
+    changes.push(:vote(4 * rng.below(6), 1))
+    expect_like_the_model(edit model, changes)
+    images = Fs.files["db/pages"].chunks(page.size).map(image => copy image)
+    versions.push(Version { stories: model, images })
+  }
+
+  versions
+}
+
+// Each call has to report a damaged page, or else answer as if the store had just these stories.
+fn expect_right_or_reported(stories: [Story]) {
+  ranking = sort_whole_window(stories, Window {}, stories.size)
+  is_sound = (check("db").stories == stories.size) catch Damaged(_) { false }
+  listed = some(everything()) catch Damaged(_) { none }
+  expect listed == ranking or (listed is none and not is_sound)
+  for story in stories {
+    shown = some(look_up("db", story.number).stories) catch Damaged(_) { none }
+    expect shown == [story] or (shown is none and not is_sound)
+  }
+}
+
+test "whichever page's write is lost, no answer mixes an old page with new ones" (seed: u32) {
+  var rng = random.new(seed)
+  versions = history(edit rng)
+  latest = try versions.last()
+  for earlier in versions {
+    for number, stale in earlier.images {
+      if stale == latest.images[number] { continue }
+      Fs.files["db/pages"] = latest.images.flat_map(image => image)
+      Fs.files["db/pages"][number * page.size..(number + 1) * page.size].copy_from(stale)
+
+      // Nothing points to the header, so an old one may lead to the whole of an earlier store.
+      expect_right_or_reported(if number == 0 { earlier.stories } else { latest.stories })
+    }
+  }
 }
 
 fn tags_and_checksums() -> List<Text> {
