@@ -38,25 +38,17 @@ pub fn check(edit pager: Pager, stories: Tree, edit numbers: Index) -> Summary {
 
 // Returns the branch's height. Its stories have to be before `end`, if it has one.
 fn Survey.branch(edit self, edit pager: Pager, capacity: Capacity, link: Link, end: Key?) -> Int {
-  node = tree.read_node(edit pager, link)
+  node = tree.read_node(edit pager, link, end)
   has_gap = node.stories.size < capacity and not node.links.is_empty()
   if has_gap or node.stories.size > capacity or balance.is_lopsided(node, capacity) {
     fail Damaged { page: link.page, problem: :misshapen }
   }
 
   @pages.push(link.page)
-  first = @keys.size
   for story in node.stories { @keys.push(story.key()) }
   var height = 1
   for at, child in node.links {
-    child_end = node.links.get(at + 1)?.from else end
-    height = max(height, 1 + @branch(edit pager, capacity, child, child_end))
-  }
-
-  for key in @keys[first..] {
-    if key.is_before(link.from) or (end is some(limit) and not key.is_before(limit)) {
-      fail Damaged { page: link.page, problem: :mismatched }
-    }
+    height = max(height, 1 + @branch(edit pager, capacity, child, node.end_of(at, end)))
   }
 
   height

@@ -3,6 +3,7 @@ import system { FakeDisk }
 import ./helpers { story_at }
 import ./page { Pointer }
 import ./store { Change }
+import ./story { Window }
 
 with Fs, Disk, FileInfo, FileControl = FakeDisk.new()
 
@@ -45,6 +46,10 @@ test "a story outside its branch's stretch of time is found" {
   start()
   forge(leaf_page, :stories, 6, 0)  // story 5's time
   expect store.check("db") fails Damaged { page: leaf_page, problem: :mismatched }
+
+  // A query that reads the page reports it too, and a change doesn't write it again.
+  expect store.top("db", Window {}, 5) fails Damaged { page: leaf_page, problem: :mismatched }
+  expect store.apply("db", [:vote(4, 1)]) fails Damaged { page: leaf_page, problem: :mismatched }
 }
 
 test "a gap that wasn't refilled is found" {

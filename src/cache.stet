@@ -22,6 +22,9 @@ pub fn Cache.check_out(edit self, edit pager: Pager, pointer: Pointer) -> T {
   }
 }
 
+// Returns a page if this transaction has decoded or made it.
+pub fn Cache.peek(self, number: PageNumber) -> read T? { @held.get(number) }
+
 // Takes back a page that hasn't changed since it was checked out.
 pub fn Cache.put_back(edit self, number: PageNumber, take contents: T) { @held[number] = contents }
 

@@ -59,6 +59,16 @@ pub fn Node.matches(self, link: Link) -> Bool {
   @stories.first() == link.best and @count() == link.count
 }
 
+// Returns whether this page's stories, and the starts of its branches, are all in a stretch of
+// time. If that's true of every page, each story is in the stretch of every branch that it's under.
+pub fn Node.is_within(self, from: Key, end: Key?) -> Bool {
+  @stories.all(story => story.key().is_between(from, end))
+    and @links.all(link => link.from.is_between(from, end))
+}
+
+// Returns where a branch's stretch of time ends, given where this page's does.
+pub fn Node.end_of(self, at: Int, end: Key?) -> Key? { @links.get(at + 1)?.from else end }
+
 pub fn Node.weakest(self) -> Story {
   require not @stories.is_empty()
 
@@ -68,6 +78,12 @@ pub fn Node.weakest(self) -> Story {
 // Returns the position of the link that a key belongs under, or none if there are no links.
 pub fn Node.route(self, key: Key) -> Int? {
   claim if result is some(at) { 0 <= at < @links.size } else { @links.is_empty() }
+
+  // The key is in that link's stretch of time, unless it's before all of them.
+  claim if result is some(at) {
+    (at == 0 or not key.is_before(@links[at].from))
+      and (every later in at + 1..@links.size { key.is_before(@links[later].from) })
+  }
 
   if @links.is_empty() { return none }
   @links.find_last_where(link => not key.is_before(link.from)) else 0

@@ -25,6 +25,24 @@ test "a key goes to the last branch that starts by then, or else to the first" {
   expect Node.leaf(story_at(1, 0, 0)).route(story_at(0, 5, 0).key()) is none
 }
 
+test "a page is within a stretch of time only if its stories and its branches' starts are" {
+  node =
+    try Node.of([story_at(9, 15, 1)], [link_to(story_at(1, 10, 0)), link_to(story_at(5, 20, 0))])
+  (first, last) = (node.links[0].from, node.links[1].from)
+  expect node.is_within(first, none) and node.is_within(first, story_at(6, 20, 0).key())
+  expect not node.is_within(story_at(2, 10, 0).key(), none) and not node.is_within(first, last)
+  expect not Node.leaf(story_at(5, 20, 0)).is_within(first, last)
+  expect not Node.leaf(story_at(0, 10, 0)).is_within(first, last)
+}
+
+test "the last branch ends where its page does" {
+  node =
+    try Node.of([story_at(9, 15, 1)], [link_to(story_at(1, 10, 0)), link_to(story_at(5, 20, 0))])
+  end = story_at(7, 30, 0).key()
+  expect node.end_of(0, end) == node.links[1].from
+  expect node.end_of(1, end) == end and node.end_of(1, none) is none
+}
+
 test "a page that's out of order can't be made or read" {
   (high, low) = (story_at(1, 0, 9), story_at(2, 5, 1))
   expect Node.of([], []) is none

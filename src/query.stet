@@ -28,13 +28,13 @@ pub fn top(edit pager: Pager, root: Link?, window: Window, limit: Size) -> List<
       none => break
       some(:found(story)) => answer.push(story)
       some(:unread(link, end)) => {
-        node = tree.read_node(edit pager, link)
+        node = tree.read_node(edit pager, link, end)
         for story in node.stories {
           if window.has(story.published) { candidates.push(:found(story), is_better) }
         }
 
         for at, child in node.links {
-          offer_branch(edit candidates, window, child, node.links.get(at + 1)?.from else end)
+          offer_branch(edit candidates, window, child, node.end_of(at, end))
         }
       }
     }

@@ -36,7 +36,7 @@ fn pages_needed(window: Window, last: Story?) -> Int {
     is_too_weak = last is some(weakest) and weakest.outranks(link.best)
     if not (is_too_late or is_too_early or is_too_weak) { needed += 1 }
 
-    links = tree.read_node(edit pages, link).links
+    links = tree.read_node(edit pages, link, none).links
     for at, child in links {
       waiting.push((child, later + links[at + 1..].map(next => next.from)))
     }

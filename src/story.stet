@@ -36,6 +36,11 @@ pub fn Key.is_before(self, other: Key) -> Bool {
   @published < other.published or (@published == other.published and @number < other.number)
 }
 
+// Returns whether the key is in the stretch of time that starts at `low`, and ends before `high`.
+pub fn Key.is_between(self, low: Key, high: Key?) -> Bool {
+  not @is_before(low) and (if high is some(end) { @is_before(end) } else { true })
+}
+
 // A span of publication times, which includes `from` and excludes `before`. Either end may be open.
 pub data Window { from: Moment? = none, before: Moment? = none }
 

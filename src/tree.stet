@@ -32,9 +32,16 @@ pub fn Tree.roots(self) -> List<Int> {
 }
 
 pub fn Tree.flush(edit self, edit pager: Pager) {
-  if edit @root is some(root) {
-    root.checksum = @nodes.flush(edit pager, root.pointer()).checksum
-  }
+  root = @root else return
+  @check_stretches(root, none)
+  @root = Link { ..root, checksum: @nodes.flush(edit pager, root.pointer()).checksum }
+}
+
+// A query would miss a story that's outside its branch's stretch of time, so none is ever written.
+fn Tree.check_stretches(self, link: Link, end: Key?) {
+  node = @nodes.peek(link.page) else return
+  if not node.is_within(link.from, end) { fail Damaged { page: link.page, problem: :mismatched } }
+  for at, child in node.links { @check_stretches(child, node.end_of(at, end)) }
 }
 
 // The tree mustn't already have a story with this number.
@@ -259,10 +266,10 @@ fn Tree.check_out(edit self, edit pager: Pager, link: Link) -> Node {
   node
 }
 
-// Reads a committed page, and doesn't keep it.
-pub fn read_node(edit pager: Pager, link: Link) -> Node {
+// Reads a committed page, and doesn't keep it. Its stories have to be before `end`, if it has one.
+pub fn read_node(edit pager: Pager, link: Link, end: Key?) -> Node {
   var words = pager.read(link.pointer(), :stories)
   node = Node.read(edit words)
-  if not node.matches(link) { fail words.damaged(:mismatched) }
+  if not (node.matches(link) and node.is_within(link.from, end)) { fail words.damaged(:mismatched) }
   node
 }

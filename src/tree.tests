@@ -43,7 +43,7 @@ fn walk(
   depth: Int,
   edit found: Layout,
 ) -> List<Story> {
-  node = read_node(edit pages, link)
+  node = read_node(edit pages, link, none)
   expect node.stories.size == capacity or (node.stories.size < capacity and node.links.is_empty())
   found.levels.grow_to(depth + 1, [])
   found.levels[depth].push(node.stories.map(story => Int(story.number)))
