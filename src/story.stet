@@ -33,6 +33,8 @@ pub data Key { published: Moment, number: Number }
 pub fn Story.key(self) -> Key { Key { published: @published, number: @number } }
 
 pub fn Key.is_before(self, other: Key) -> Bool {
+  claim result == ((@published, @number) < (other.published, other.number))
+
   @published < other.published or (@published == other.published and @number < other.number)
 }
 
