@@ -27,6 +27,35 @@ pub fn branch_count(below: Size, capacity: Capacity) -> Int {
 pub fn take_best(edit stories: [Story], capacity: Capacity) -> List<Story> {
   claim every story in result { (old stories).has(story) }
 
+  // Each story ends up in just one of the two places.
+  claim result.size <= stories.size
+  claim every story: Story {
+    result.count_of(story) + stories[..stories.size - result.size].count_of(story)
+      == (old stories).count_of(story)
+  }
+
+  weakest = weakest_of_best(stories, capacity) else return []
+  var best = List<Story>(), others = 0
+  for at in 0..stories.size {
+    invariant others + best.size == at and others >= 0 and stories[at..] == (old stories)[at..]
+    invariant every story: Story {
+      best.count_of(story) + stories[..others].count_of(story)
+        == (old stories)[..at].count_of(story)
+    }
+
+    if weakest.outranks(stories[at]) {
+      stories[others] = stories[at]
+      others += 1
+    } else {
+      best.push(stories[at])
+    }
+  }
+
+  best.sort_with((a, b) => a.outranks(b))
+  best
+}
+
+fn weakest_of_best(stories: [Story], capacity: Capacity) -> Story? {
   var kept = Heap<Story>()
   for story in stories {
     if kept.size < capacity {
@@ -36,19 +65,7 @@ pub fn take_best(edit stories: [Story], capacity: Capacity) -> List<Story> {
     }
   }
 
-  var best = kept.into_list()
-  best.sort_with((a, b) => a.outranks(b))
-  weakest = best.last() else return []
-
-  var others = 0
-  for at in 0..stories.size {
-    if weakest.outranks(stories[at]) {
-      stories[others] = stories[at]
-      others += 1
-    }
-  }
-
-  best
+  kept.peek()
 }
 
 fn is_weaker(a: Story, b: Story) -> Bool { b.outranks(a) }
