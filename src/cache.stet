@@ -11,30 +11,57 @@ pub trait Paged: Owned {
   set_child(edit self, at: Int, child: Pointer)
 }
 
-pub type Cache<T: Paged> { held: Map<PageNumber, T> = Map(), changed: Set<PageNumber> = Set() }
+// What the cache was asked to do. Only proofs read this.
+pub type Event<T> =
+  | checked_out(PageNumber, T)
+  | checked_in(PageNumber, T)
+  | added(PageNumber, T)
+  | discarded(PageNumber)
+
+pub type Cache<T: Paged> {
+  held: Map<PageNumber, T> = Map(),
+  changed: Set<PageNumber> = Set(),
+  pub readonly history: ProofOnly<List<Event<T>>> = proof_only([]),
+}
 
 pub fn Cache.new<T: Paged>() -> Cache<T> { Cache<T> {} }
 
 pub fn Cache.check_out(edit self, edit pager: Pager, pointer: Pointer) -> T {
-  @held.swap_remove(pointer.page) else {
+  contents = @held.swap_remove(pointer.page) else {
     var words = pager.read(pointer, T.kind)
     T.read(edit words)
   }
+
+  @history = proof_only(@history + [:checked_out(pointer.page, contents)])
+  contents
 }
 
 // Returns a page if this transaction has decoded or made it.
 pub fn Cache.peek(self, number: PageNumber) -> read T? { @held.get(number) }
 
 // Takes back a page that hasn't changed since it was checked out.
-pub fn Cache.put_back(edit self, number: PageNumber, take contents: T) { @held[number] = contents }
+pub fn Cache.put_back(edit self, number: PageNumber, take contents: T) {
+  @history = proof_only(@history + [:checked_in(number, contents)])
+  @held[number] = contents
+}
 
 pub fn Cache.save(edit self, number: PageNumber, take contents: T) {
+  @put_back(number, contents)
+  @changed.add(number)
+}
+
+// Saves a new page, and returns its number.
+pub fn Cache.add(edit self, edit pager: Pager, take contents: T) -> PageNumber {
+  number = pager.allocate()
+  @history = proof_only(@history + [:added(number, contents)])
   @held[number] = contents
   @changed.add(number)
+  number
 }
 
 // Makes a page that was checked out spare.
 pub fn Cache.discard(edit self, edit pager: Pager, number: PageNumber) {
+  @history = proof_only(@history + [:discarded(number)])
   _ = @changed.swap_remove(number)
   pager.release(number)
 }

@@ -149,10 +149,9 @@ fn Index.insert(edit self, edit pager: Pager, place: Place, entry: Entry, is_las
 
 // Returns the entry that leads to the new page.
 fn Index.new_page(edit self, edit pager: Pager, level: Size, take entries: List<Entry>) -> Entry {
-  pointer = Pointer { page: pager.allocate() }
-  entry = Entry { number: entries[0].number, value: pointer.word() }
-  @pages.save(pointer.page, IndexPage { level, entries })
-  entry
+  number = entries[0].number
+  pointer = Pointer { page: @pages.add(edit pager, IndexPage { level, entries }) }
+  Entry { number, value: pointer.word() }
 }
 
 // Reads the whole index. Returns its keys, in order of number, and its pages.

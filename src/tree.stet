@@ -1,10 +1,12 @@
 // The priority search tree. Each change walks down from the root, and returns a new link for every
 // branch that it touched. A page is full unless it's a leaf.
 //
-// A Node only accepts a link whose best story belongs below it. So the claims here each say how
-// good a branch's best story can become, which is what the page above needs to know.
+// A Node only accepts a link whose best story belongs below it. So some claims here say how good a
+// branch's best story can become, which is what the page above needs to know. Those on every Item
+// say which stories a call adds and removes, and that it leaves each page linked just once.
 import ./balance
 import ./cache { Cache }
+import ./ledger { Item }
 import ./node { Capacity, Link, Node }
 import ./page { Damaged, Words }
 import ./pager { Pager }
@@ -46,6 +48,13 @@ fn Tree.check_stretches(self, link: Link, end: Key?) {
 
 // The tree mustn't already have a story with this number.
 pub fn Tree.add(edit self, edit pager: Pager, story: Story) {
+  claim every item: Item {
+    if succeeds {
+      item.stored_with(@nodes, @root)
+        == item.stored_with(old @nodes, old @root) + item.in_story(story)
+    }
+  }
+
   @root = match @root {
     some(root) => @insert(edit pager, root, story)
     none => @new_leaf(edit pager, story)
@@ -53,6 +62,12 @@ pub fn Tree.add(edit self, edit pager: Pager, story: Story) {
 }
 
 pub fn Tree.find(edit self, edit pager: Pager, key: Key) -> Story? {
+  claim every item: Item {
+    if succeeds {
+      item.stored_with(@nodes, @root) == item.stored_with(old @nodes, old @root)
+    }
+  }
+
   var link = try @root
   loop {
     node = @check_out(edit pager, link)
@@ -66,6 +81,15 @@ pub fn Tree.find(edit self, edit pager: Pager, key: Key) -> Story? {
 
 // Moves a story up or down to where its new score belongs. The story has to come from `find`.
 pub fn Tree.rescore(edit self, edit pager: Pager, story: Story, score: Int) {
+  claim every item: Item {
+    if succeeds {
+      item.stored_with(@nodes, @root)
+        == item.stored_with(old @nodes, old @root)
+          - item.in_story(story)
+          + item.in_story(Story { ..story, score })
+    }
+  }
+
   root = @root else panic("a story was found in an empty tree")
   if score != story.score {
     @root = @move(edit pager, root, story, Story { ..story, score })
@@ -73,6 +97,13 @@ pub fn Tree.rescore(edit self, edit pager: Pager, story: Story, score: Int) {
 }
 
 fn Tree.move(edit self, edit pager: Pager, link: Link, stale: Story, story: Story) -> Link {
+  claim every item: Item {
+    if succeeds {
+      item.stored_with(@nodes, result)
+        == item.stored_with(old @nodes, link) - item.in_story(stale) + item.in_story(story)
+    }
+  }
+
   claim if succeeds {
     not (result.best.outranks(link.best) and result.best.outranks(story))
   }
@@ -107,6 +138,12 @@ fn Tree.move(edit self, edit pager: Pager, link: Link, stale: Story, story: Stor
 
 // Takes a story out of a branch. Returns none if that empties the branch.
 fn Tree.remove(edit self, edit pager: Pager, link: Link, story: Story) -> Link? {
+  claim every item: Item {
+    if succeeds {
+      item.stored_with(@nodes, result) == item.stored_with(old @nodes, link) - item.in_story(story)
+    }
+  }
+
   claim if succeeds and result is some(rest) { not rest.best.outranks(link.best) }
 
   var node = @check_out(edit pager, link)
@@ -126,6 +163,13 @@ fn Tree.remove(edit self, edit pager: Pager, link: Link, story: Story) -> Link? 
 }
 
 fn Tree.remove_below(edit self, edit pager: Pager, edit node: Node, story: Story) {
+  claim every item: Item {
+    if succeeds {
+      item.stored_or_in(@nodes, node)
+        == item.stored_or_in(old @nodes, old node) - item.in_story(story)
+    }
+  }
+
   claim node.stories == old node.stories
 
   at = route_to(node, story)
@@ -134,6 +178,12 @@ fn Tree.remove_below(edit self, edit pager: Pager, edit node: Node, story: Story
 
 // Fills the gap in a page with the best story below it, whose own gap is filled in the same way.
 fn Tree.refill(edit self, edit pager: Pager, edit node: Node) {
+  claim every item: Item {
+    if succeeds {
+      item.stored_or_in(@nodes, node) == item.stored_or_in(old @nodes, old node)
+    }
+  }
+
   claim every ceiling: Story {
     if succeeds and (old node).is_under(ceiling) { node.is_under(ceiling) }
   }
@@ -141,6 +191,8 @@ fn Tree.refill(edit self, edit pager: Pager, edit node: Node) {
   claim every story: Story {
     if succeeds and not (old node).may_hold(story) { node.may_be_above(story) }
   }
+
+  claim if succeeds and node.stories.is_empty() { node.links.is_empty() }
 
   at = node.best_link() else return
   link = node.links[at]
@@ -153,6 +205,12 @@ fn route_to(node: Node, story: Story) -> Int {
 }
 
 fn Tree.insert(edit self, edit pager: Pager, link: Link, story: Story) -> Link {
+  claim every item: Item {
+    if succeeds {
+      item.stored_with(@nodes, result) == item.stored_with(old @nodes, link) + item.in_story(story)
+    }
+  }
+
   claim if succeeds {
     not (result.best.outranks(link.best) and result.best.outranks(story))
   }
@@ -171,6 +229,13 @@ fn Tree.insert(edit self, edit pager: Pager, link: Link, story: Story) -> Link {
 }
 
 fn Tree.displace_weakest(edit self, edit pager: Pager, edit node: Node, story: Story) {
+  claim every item: Item {
+    if succeeds {
+      item.stored_or_in(@nodes, node)
+        == item.stored_or_in(old @nodes, old node) + item.in_story(story)
+    }
+  }
+
   proved require node.stories.size > 0 and story.outranks(node.weakest())
   claim if succeeds {
     every held in node.stories { held == story or (old node.stories).has(held) }
@@ -182,6 +247,13 @@ fn Tree.displace_weakest(edit self, edit pager: Pager, edit node: Node, story: S
 }
 
 fn Tree.push_down(edit self, edit pager: Pager, edit node: Node, story: Story) {
+  claim every item: Item {
+    if succeeds {
+      item.stored_or_in(@nodes, node)
+        == item.stored_or_in(old @nodes, old node) + item.in_story(story)
+    }
+  }
+
   proved require node.may_be_above(story)
   claim node.stories == old node.stories
 
@@ -196,14 +268,28 @@ fn Tree.new_leaf(edit self, edit pager: Pager, story: Story) -> Link {
 }
 
 fn Tree.new_page(edit self, edit pager: Pager, from: Key, take node: Node) -> Link {
-  link = Link { page: pager.allocate(), from, count: node.count(), best: node.stories[0] }
-  @nodes.save(link.page, node)
-  link
+  claim every item: Item {
+    if succeeds {
+      item.stored_with(@nodes, result) == item.stored_or_in(old @nodes, old node)
+    }
+  }
+
+  claim if succeeds { result.best == (old node).stories[0] }
+
+  (count, best) = (node.count(), node.stories[0])
+  Link { page: @nodes.add(edit pager, node), from, count, best }
 }
 
 // Saves a page that has changed, and returns the link that now describes its branch. Every change
 // ends here, so a branch is rebuilt as soon as it's lopsided.
 fn Tree.settle(edit self, edit pager: Pager, link: Link, take node: Node) -> Link {
+  claim every item: Item {
+    if succeeds {
+      item.stored_with(@nodes, result)
+        == item.stored_or_in(old @nodes, old node) + item.in_loan_of(link.page)
+    }
+  }
+
   require node.stories.size > 0
   claim if succeeds { not result.best.outranks((old node).stories[0]) }
 
@@ -217,6 +303,13 @@ fn Tree.settle(edit self, edit pager: Pager, link: Link, take node: Node) -> Lin
 // Builds the branch again in spare pages. Its old pages stay as they are until the commit, so only
 // the link to the new ones goes through the journal.
 fn Tree.rebuild(edit self, edit pager: Pager, link: Link, node: Node) -> Link {
+  claim every item: Item {
+    if succeeds {
+      item.stored_with(@nodes, result)
+        == item.stored_or_in(old @nodes, node) + item.in_loan_of(link.page)
+    }
+  }
+
   claim every ceiling: Story {
     if succeeds and node.is_under(ceiling) { not result.best.outranks(ceiling) }
   }
@@ -228,6 +321,15 @@ fn Tree.rebuild(edit self, edit pager: Pager, link: Link, node: Node) -> Link {
 }
 
 fn Tree.dismantle(edit self, edit pager: Pager, link: Link, node: Node, edit stories: List<Story>) {
+  claim every item: Item {
+    if succeeds {
+      item.stored(@nodes) + item.in_stories(stories)
+        == item.stored_or_in(old @nodes, node)
+          + item.in_loan_of(link.page)
+          + item.in_stories(old stories)
+    }
+  }
+
   claim every ceiling: Story {
     if node.is_under(ceiling) and (every story in old stories { not story.outranks(ceiling) }) {
       every story in stories { not story.outranks(ceiling) }
@@ -236,7 +338,14 @@ fn Tree.dismantle(edit self, edit pager: Pager, link: Link, node: Node, edit sto
 
   @nodes.discard(edit pager, link.page)
   stories.extend(node.stories)
-  for child in node.links {
+  for at, child in node.links {
+    invariant every item: Item {
+      item.stored(@nodes) + item.in_stories(stories) + item.in_links(node.links[at..])
+        == item.stored_or_in(old @nodes, node)
+          + item.in_loan_of(link.page)
+          + item.in_stories(old stories)
+    }
+
     below = @check_out(edit pager, child)
     @dismantle(edit pager, child, below, edit stories)
   }
@@ -244,21 +353,60 @@ fn Tree.dismantle(edit self, edit pager: Pager, link: Link, node: Node, edit sto
 
 // The stories have to be in publication order, and are used as scratch space.
 fn Tree.build(edit self, edit pager: Pager, edit stories: [Story]) -> Link {
+  claim every item: Item {
+    if succeeds {
+      item.stored_with(@nodes, result) == item.stored(old @nodes) + item.in_stories(old stories)
+    }
+  }
+
   claim if succeeds { (old stories).has(result.best) }
 
   from = stories[0].key()
   held = balance.take_best(edit stories, @capacity)
   below = stories.size - held.size
-  branches = balance.branch_count(below, @capacity)
-  links = List.filled_by(branches, at => {
-    @build(edit pager, edit stories[below * at / branches..below * (at + 1) / branches])
-  })
+  prove every item: Item {
+    item.in_stories(held) + item.in_stories(stories[..below]) == item.in_stories(old stories)
+  }
 
+  links = @build_branches(edit pager, edit stories[..below])
   node = Node.of(held, links) else panic("a rebuilt page is out of order")
   @new_page(edit pager, from, node)
 }
 
+fn Tree.build_branches(edit self, edit pager: Pager, edit stories: [Story]) -> List<Link> {
+  claim every item: Item {
+    if succeeds {
+      item.stored(@nodes) + item.in_links(result)
+        == item.stored(old @nodes) + item.in_stories(old stories)
+    }
+  }
+
+  branches = balance.branch_count(stories.size, @capacity)
+  var links = List<Link>(), start = 0
+  for at in 0..branches {
+    invariant 0 <= start <= stories.size and (at < branches or start == stories.size)
+    invariant stories[start..] == (old stories)[start..]
+    invariant every item: Item {
+      item.stored(@nodes) + item.in_links(links)
+        == item.stored(old @nodes) + item.in_stories((old stories)[..start])
+    }
+
+    end = stories.size * (at + 1) / branches
+    links.push(@build(edit pager, edit stories[start..end]))
+    start = end
+  }
+
+  links
+}
+
 fn Tree.check_out(edit self, edit pager: Pager, link: Link) -> Node {
+  claim every item: Item {
+    if succeeds {
+      item.stored_or_in(@nodes, result) + item.in_loan_of(link.page)
+        == item.stored_with(old @nodes, link)
+    }
+  }
+
   claim if succeeds { result.stories.size > 0 and result.stories[0] == link.best }
 
   node = @nodes.check_out(edit pager, link.pointer())
