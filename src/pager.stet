@@ -178,6 +178,8 @@ pub fn Pager.write(edit self, number: PageNumber, kind: Kind, words: [Int]) -> i
 pub fn Pager.commit(edit self, roots: [Int]) -> io.Error? {
   claim before journal.finish(_, _, _) { journal.save returned _ }
   claim if succeeds { journal.save returned _ }
+  claim before journal.save(_, _) { (old @fresh).is_empty() or io.File.sync returned _ }
+  claim before Pager.write(_, _, _, _) { io.File.sync never called }
 
   @write_spare_lists()
 

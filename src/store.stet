@@ -36,6 +36,12 @@ pub fn apply(folder: Path, changes: [Change]) -> io.Error? {
   claim before Pager.commit(_, _) { Store.make never failed }
   claim if succeeds { Pager.commit returned _ }
 
+  // Each change is made once, and all of them are handed to the pager before it commits.
+  claim before Store.make(_, change) { changes.get(Store.make.calls.size) == change }
+  claim before Tree.flush(_, _) { Store.make.calls.size == changes.size }
+  claim before Index.flush(_, _) { Store.make.calls.size == changes.size }
+  claim before Pager.commit(_, _) { Tree.flush returned _ and Index.flush returned _ }
+
   var store = open(folder, :changing)
   for position, change in changes {
     store.make(change) catch Reason(reason) { fail Refused { position, reason } }
@@ -47,6 +53,28 @@ pub fn apply(folder: Path, changes: [Change]) -> io.Error? {
 }
 
 fn Store.make(edit self, change: Change) {
+  // A story is only added if the index lacks its number, and it then goes into both.
+  claim before Tree.add(_, _, story) {
+    change == :add(story) and any Index.find(_, _, number) returned none { number == story.number }
+  }
+
+  claim if succeeds and change is :add(story) {
+    any Index.add(_, _, key) returned _ { key == story.key() }
+  }
+
+  // A new score goes to the story that was named, and a vote adds to the score that it has now.
+  claim before Tree.rescore(_, _, story, score) {
+    any Store.find(_, number) returned some(found) {
+      found == story and match change {
+        :add(_) => false
+        :set_score(named, wanted) => number == named and score == wanted
+        :vote(named, points) => number == named and score == found.score + points
+      }
+    }
+  }
+
+  claim if succeeds { Tree.add.calls.size + Tree.rescore.calls.size == 1 }
+
   match change {
     :add(story) => {
       if @index.find(edit @pages, story.number) is not none {
@@ -69,12 +97,19 @@ fn Store.make(edit self, change: Change) {
 }
 
 fn Store.find(edit self, number: Number) -> Story? {
+  claim if succeeds and result is some(story) { story.number == number }
+
   key = try @index.find(edit @pages, number)
   @tree.find(edit @pages, key) else fail Disagreement { number }
 }
 
 pub fn top(folder: Path, window: Window, limit: Size) -> Answer {
   claim io.File.write_at never called and io.save never called
+  claim if succeeds {
+    any query.top(_, _, asked, most) returned stories {
+      asked == window and most == limit and result.stories == stories
+    }
+  }
 
   var store = open(folder, :reading)
   stories = query.top(edit store.pages, store.tree.root, window, limit)
