@@ -153,6 +153,9 @@ pub fn Node.relink(edit self, at: Int, link: Link?) {
   require 0 <= at < @links.size
   proved require if link is some(changed) { @may_be_above(changed.best) }
 
+  // No branch takes time from the one before it, whose pages may not have been read.
+  proved require if link is some(changed) { at == 0 or not changed.from.is_before(@links[at].from) }
+
   if link is some(changed) { @links[at] = changed } else { @links.remove(at) }
 }
 

@@ -97,6 +97,7 @@ pub fn Tree.rescore(edit self, edit pager: Pager, story: Story, score: Int) {
 }
 
 fn Tree.move(edit self, edit pager: Pager, link: Link, stale: Story, story: Story) -> Link {
+  claim if succeeds { result.from == link.from }
   claim every item: Item {
     if succeeds {
       item.stored_with(@nodes, result)
@@ -138,6 +139,7 @@ fn Tree.move(edit self, edit pager: Pager, link: Link, stale: Story, story: Stor
 
 // Takes a story out of a branch. Returns none if that empties the branch.
 fn Tree.remove(edit self, edit pager: Pager, link: Link, story: Story) -> Link? {
+  claim if succeeds and result is some(rest) { rest.from == link.from }
   claim every item: Item {
     if succeeds {
       item.stored_with(@nodes, result) == item.stored_with(old @nodes, link) - item.in_story(story)
@@ -205,6 +207,7 @@ fn route_to(node: Node, story: Story) -> Int {
 }
 
 fn Tree.insert(edit self, edit pager: Pager, link: Link, story: Story) -> Link {
+  claim if succeeds and not story.key().is_before(link.from) { result.from == link.from }
   claim every item: Item {
     if succeeds {
       item.stored_with(@nodes, result) == item.stored_with(old @nodes, link) + item.in_story(story)
@@ -283,6 +286,7 @@ fn Tree.new_page(edit self, edit pager: Pager, from: Key, take node: Node) -> Li
 // Saves a page that has changed, and returns the link that now describes its branch. Every change
 // ends here, so a branch is rebuilt as soon as it's lopsided.
 fn Tree.settle(edit self, edit pager: Pager, link: Link, take node: Node) -> Link {
+  claim if succeeds { result.from == link.from }
   claim every item: Item {
     if succeeds {
       item.stored_with(@nodes, result)
@@ -303,6 +307,7 @@ fn Tree.settle(edit self, edit pager: Pager, link: Link, take node: Node) -> Lin
 // Builds the branch again in spare pages. Its old pages stay as they are until the commit, so only
 // the link to the new ones goes through the journal.
 fn Tree.rebuild(edit self, edit pager: Pager, link: Link, node: Node) -> Link {
+  claim if succeeds { result.from == link.from }
   claim every item: Item {
     if succeeds {
       item.stored_with(@nodes, result)
@@ -317,7 +322,7 @@ fn Tree.rebuild(edit self, edit pager: Pager, link: Link, node: Node) -> Link {
   var stories = List<Story>()
   @dismantle(edit pager, link, node, edit stories)
   stories.sort_with((a, b) => a.key().is_before(b.key()))
-  @build(edit pager, edit stories)
+  Link { ..@build(edit pager, edit stories), from: link.from }
 }
 
 fn Tree.dismantle(edit self, edit pager: Pager, link: Link, node: Node, edit stories: List<Story>) {
