@@ -57,6 +57,11 @@ pub fn create(folder: Path, roots: [Int]) {
 
 // Waits for its turn, and returns the pager and the roots. Readers share a turn.
 pub fn open(folder: Path, access: Access) -> (Pager, Words) {
+  // No page is read before the file is locked, and no writer builds on an unfinished change.
+  claim before Pager.read(_, _, _) {
+    io.File.lock returned _ and (access is :reading or journal.recover returned _)
+  }
+
   file = open_locked(folder, access) catch io.Error { reason: :missing, .. } {
     fail Refusal.no_store
   }

@@ -90,6 +90,24 @@ test "a reader sees an unfinished change, and the next writer finishes it" {
   expect stored_values() == [12, 78, 30] and not Fs.files.has("db/journal")
 }
 
+test "a power cut in the change after an unfinished one loses neither" {
+  leave_a_journal()
+  Disk.power_loss_after = each(0..24)
+  _ = add_one_and_append(30) catch _ {}
+  Disk.restart(each(0..8))
+  expect stored_values() == [11, 77] or stored_values() == [12, 78, 30]
+}
+
+test "only the pages that were in use go through the journal" {
+  start_with_two_pages()
+  var (pager, _) = open("db", :changing)
+  pager.write(2, :index, [77])
+  before = copy Fs.files["db/pages"]
+  pager.write(pager.allocate(), :index, [30])
+  expect pager.journaled.keys() == [2]
+  expect Fs.files["db/pages"] == before + page.seal(3, :index, [30])
+}
+
 test "a store isn't created beside a journal that was left behind" {
   leave_a_journal()
   io.remove("db/pages")
@@ -118,6 +136,9 @@ test "a file that's cut short, or from another version, is refused" {
   Fs.files["db/pages"].truncate(2 * page.size + 5)
   expect stored_values() fails Damaged { page: 2, problem: :cut_short }
   expect add_one_and_append(30) fails Damaged { page: 2, problem: :cut_short }
+
+  // A writer is refused even if it wouldn't read that page.
+  expect open("db", :changing) fails Damaged { page: 2, problem: :cut_short }
   version = each(0, 3)
   Fs.files["db/pages"] = page.seal(0, :header, [version])
   expect stored_values() fails Refusal.unknown_format(version)
@@ -165,6 +186,13 @@ test "a list of spare pages that a lost write left out of date isn't used" {
   Fs.files["db/pages"][list * page.size..(list + 1) * page.size].copy_from(stale)
   expect add_one_and_append(30) fails Damaged { page: list, problem: :out_of_date }
   expect stored_values() == [11, 20]
+}
+
+test "a chain of spare pages that leads back to itself is reported" {
+  create("db", [0])
+  header = seal_header(2, Pointer { page: 1 }, [0])
+  Fs.files["db/pages"] = header + page.seal(1, :spare_list, [1, 0])
+  expect spare_and_total() fails Damaged { page: 1, problem: :malformed }
 }
 
 test "a power cut while pages are reused loses no value and no page" {
