@@ -58,6 +58,27 @@ test "a gap that wasn't refilled is found" {
   expect store.check("db") fails Damaged { page: top_page, problem: :misshapen }
 }
 
+test "a page that's overfull is found" {
+  store.create("db", 4)
+  expect store.apply("db", List.filled_by(4, at => Change.add(story_at(at, at, 0)))) is none
+  forge(header, :header, 3, 3)  // the capacity
+  expect store.check("db") fails Damaged { page: top_page, problem: :misshapen }
+}
+
+test "a lopsided branch is found" {
+  start()
+  forge(top_page, :stories, 14, 5)  // how many stories are in the one branch
+  forge(header, :header, 8, 8)      // and in the whole tree
+  expect store.check("db") fails Damaged { page: top_page, problem: :misshapen }
+}
+
+test "a page that has lost a story is refused by queries and changes too" {
+  start()
+  forge(leaf_page, :stories, 0, 1)  // the count of stories
+  expect store.top("db", Window {}, 5) fails Damaged { page: leaf_page, problem: :mismatched }
+  expect store.apply("db", [:vote(4, 1)]) fails Damaged { page: leaf_page, problem: :mismatched }
+}
+
 test "a duplicated story is found" {
   start()
   forge(leaf_page, :stories, 5, 2)  // story 5's number
@@ -70,6 +91,13 @@ test "a dropped story is found" {
   forge(index_page, :index, 1, 6)   // the count of entries
   expect store.check("db") fails Disagreement { number: 6 }
   expect store.look_up("db", 6) fails Disagreement { number: 6 }
+}
+
+test "a page that nothing leads to is found" {
+  start()
+  Fs.files["db/pages"].extend(page.seal(4, :stories, []))
+  forge(header, :header, 1, 5)  // the count of pages
+  expect store.check("db") fails Damaged { page: 4, problem: :leaked }
 }
 
 test "a page that's lost or used twice is found" {

@@ -40,3 +40,44 @@ test "rising numbers fill their pages, and falling ones fill half" {
   expect find_all(max_stories, numbers).size == numbers.size
   expect page_count() == if is_rising { 12 } else { 21 }
 }
+
+// Stores an index whose top page leads to two leaves, for the numbers below 10 and from 10 up.
+fn forge(lower: [Int], upper: [Int]) {
+  pager.create("db", Index.new(3).roots())
+  var (pages, _) = pager.open("db", :changing)
+  first = pages.write(pages.allocate(), :index, lower)
+  last = pages.write(pages.allocate(), :index, upper)
+  top = pages.write(pages.allocate(), :index, [1, 2, 0, first.word(), 10, last.word()])
+  expect pages.commit([top.word(), 1]) is none
+}
+
+fn leaf(numbers: [Int]) -> List<Int> {
+  [0, numbers.size].list() + numbers.flat_map(number => [number, 0])
+}
+
+fn all_numbers() -> List<Number> {
+  var (pages, roots) = pager.open("db", :reading)
+  var index = Index.open(edit roots, 3)
+  index.contents(edit pages).0.map(key => key.number)
+}
+
+test "a sound index lists its numbers" {
+  forge(leaf([1, 9]), leaf([10, 11]))
+  expect all_numbers() == [1, 9, 10, 11]
+}
+
+test "a page whose numbers are out of order or repeated is refused" {
+  forge(leaf([5, each(4, 5)]), leaf([10]))
+  expect find_all(3, [5]) fails Damaged { page: 1, problem: :out_of_order }
+}
+
+test "a page at the wrong level is refused" {
+  forge(leaf([1]), [1, 1, 10, 1])
+  expect find_all(3, [10]) fails Damaged { page: 2, problem: :mismatched }
+}
+
+test "a number in a leaf where it wouldn't be looked for is found" {
+  (lower, upper) = each(([1, 10], [11, 12]), ([1, 2], [9, 12]))
+  forge(leaf(lower), leaf(upper))
+  expect all_numbers() fails Damaged { page: 2, problem: :mismatched }
+}

@@ -145,6 +145,17 @@ test "a damaged page is reported, and no part of an answer is printed" with scen
   })
 }
 
+test "a damaged journal, or a format from a later version, stops every command" with scenarios {
+  command = each("db top", "db show 1", "db vote 1 1", "db check")
+  with_store(() => {
+    write_file("db/pages", page.seal(0, :header, [3]))
+    expect run_command(command)
+      == failure(2, "the store has format 3, which this version can't read")
+    write_file("db/journal", "not pages")
+    expect run_command(command) == failure(4, "the journal is damaged")
+  })
+}
+
 test "a vote that the disk lost is reported, and the old score isn't printed" with scenarios {
   scenarios.run(main, autostart: false, () => {
     succeed("db init --per-page 3")
