@@ -80,8 +80,4 @@ spec fn has_placed_branches(contents: Contents, node: Node, end: Key?) -> Bool {
 proof fn last_branch_ends_with_its_page(contents: Contents, link: Link, node: Node, end: Key?) {
   require is_placed(contents, link, end) and is_sound_page(contents, link, node)
   claim has_placed_branches(contents, node, end)
-
-  prove every child in node.links {
-    every story in stories_of(contents, child) { stories_of(contents, link).count_of(story) > 0 }
-  }
 }

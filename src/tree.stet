@@ -369,10 +369,6 @@ fn Tree.build(edit self, edit pager: Pager, edit stories: [Story]) -> Link {
   from = stories[0].key()
   held = balance.take_best(edit stories, @capacity)
   below = stories.size - held.size
-  prove every item: Item {
-    item.in_stories(held) + item.in_stories(stories[..below]) == item.in_stories(old stories)
-  }
-
   links = @build_branches(edit pager, edit stories[..below])
   node = Node.of(held, links) else panic("a rebuilt page is out of order")
   @new_page(edit pager, from, node)
