@@ -5,6 +5,8 @@
 - Should a story carry a title or a link? SPEC.md names only its number, publication time and
   score, so the aggregator keeps the rest under the story's number.
 - Who wins a tie? SPEC.md says "settled by story number". Here the lower number comes first.
+- Must a store that has gone back to an earlier change, header and all, be noticed? That would take
+  a record outside the store's folder. Here it isn't noticed (rule 7).
 
 ## Rules that must always hold
 1. No story outranks one held in a page above it.
@@ -15,7 +17,8 @@
    says how many.
 5. A rebuild never writes over a page that's still in use, and no page is lost.
 6. Votes that arrive at the same time all count.
-7. A damaged page is reported, and never turned into an answer.
+7. A damaged page is reported, and never turned into an answer. That includes one that a lost write
+   left out of date, apart from the cases under "Damage that isn't noticed" in README.md.
 
 ## Other rules
 - Any publication time in the years 0 to 9999 is accepted, in any order, even one in the future. It's
@@ -26,4 +29,8 @@
 - Blank lines in a batch are skipped, but count toward the line numbers in messages.
 - A query that meets a damaged page prints no stories. Queries that don't need that page still work.
 - A writer that's waiting keeps new queries out, so votes aren't starved.
-- The file of pages never shrinks. Spare pages are reused by later changes.
+- The file of pages never shrinks. Spare pages are reused by later changes. It can't grow past
+  2^32 pages (16 TiB).
+- `init` is refused if the folder has a journal, even with no file of pages.
+- A store in format 1 is read as it is. Its first change makes it format 2, which earlier versions of
+  the program refuse.

@@ -1,5 +1,5 @@
 // Reads a whole store and tests the rules that no single page can show. The rest are tested
-// whenever a page is read: its order, and that it's what the link above it describes.
+// whenever a page is read: its order, its stretch of time, and that it's what its link describes.
 import ./balance
 import ./index { Index }
 import ./node { Capacity, Link }
