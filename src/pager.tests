@@ -116,6 +116,18 @@ test "a store isn't created beside a journal that was left behind" {
   expect Fs.files == before
 }
 
+test "a change leaves alone the journal of a store that takes its folder's name" {
+  leave_a_journal()
+  io.rename("db", "next")
+  create("db", [0])
+  var (pager, _) = open("db", :changing)
+  io.rename("db", "previous")
+  io.rename("next", "db")
+  expect pager.commit([0]) is none
+  _ = take pager
+  expect stored_values() == [11, 77]
+}
+
 test "a journal that's damaged or cut short is reported, and never copied" {
   leave_a_journal()
   before = copy Fs.files["db/pages"]
