@@ -31,6 +31,8 @@
 - A writer that's waiting keeps new queries out, so votes aren't starved.
 - The file of pages never shrinks. Spare pages are reused by later changes. It can't grow past
   2^32 pages (16 TiB).
+- DIR may be a link, and another store's folder may take its name at any time. A command that's
+  running finishes in the store that it opened. The files inside DIR can't be symbolic links.
 - `init` is refused if the folder has a journal, even with no file of pages.
 - A store in format 1 is read as it is. Its first change makes it format 2, which earlier versions of
   the program refuse.

@@ -4,6 +4,8 @@
 import io
 import ./page { PageNumber }
 
+pub const file_name = "journal"
+
 pub type Images = Map<PageNumber, List<u8>>
 
 pub data DamagedJournal {}
@@ -11,11 +13,9 @@ pub data DamagedJournal {}
 // The journal appeared, but the disk didn't confirm that it would last.
 pub data Unconfirmed { cause: io.Error }
 
-pub fn path_in(folder: Path) -> Path { "{folder}/journal" }
-
 // Returns the images of a change that wasn't finished, if there is one.
-pub fn read(folder: Path) -> Images? {
-  contents = io.read(path_in(folder)) catch io.Error { reason: :missing, .. } { return none }
+pub fn read(folder: io.Folder) -> Images? {
+  contents = folder.read(file_name) catch io.Error { reason: :missing, .. } { return none }
   var images = Images(), last: PageNumber? = none
   for image in contents.chunks(page.size) {
     number = page.number_of(image) else fail DamagedJournal {}
@@ -29,23 +29,26 @@ pub fn read(folder: Path) -> Images? {
 }
 
 // Makes the change. If this fails with an io.Error, the change wasn't made.
-pub fn save(folder: Path, images: Images) {
-  claim if succeeds { io.save returned _ }
+pub fn save(folder: io.Folder, images: Images) {
+  claim if succeeds { io.Folder.save returned _ }
 
   var contents = List<u8>()
   for _, image in images { contents.extend(image) }
-  io.save(path_in(folder), contents) catch cause {
+  folder.save(file_name, contents) catch cause {
     // A journal that appeared has to stay. If it were removed, a power cut could bring it back
     // after a later change had reused the spare pages that it points to.
-    has_appeared = io.exists(path_in(folder)) catch _ { fail Unconfirmed { cause } }
+    has_appeared = folder.exists(file_name) catch _ { fail Unconfirmed { cause } }
     if has_appeared { fail Unconfirmed { cause } }
     fail cause
   }
 }
 
 // Copies a saved journal's images into the file of pages, and removes the journal.
-pub fn finish(folder: Path, images: Images, pages: io.File) {
-  claim before io.remove(_, _) { io.File.sync returned _ and io.File.write_at never failed }
+pub fn finish(folder: io.Folder, images: Images, pages: io.File) {
+  claim before io.Folder.remove(_, _, _) {
+    io.File.sync returned _ and io.File.write_at never failed
+  }
+
   claim before io.File.write_at(_, _, _) { io.File.sync never called }
 
   for number, image in images { pages.write_at(number * page.size, image) }
@@ -53,11 +56,11 @@ pub fn finish(folder: Path, images: Images, pages: io.File) {
 
   // If a power cut undoes this removal, the same images are just copied again. The next change
   // overwrites none of them until its own journal has durably replaced this one.
-  io.remove(path_in(folder), durable: false)
+  folder.remove(file_name, durable: false)
 }
 
 // Finishes any change that an earlier run left unfinished.
-pub fn recover(folder: Path, pages: io.File) {
+pub fn recover(folder: io.Folder, pages: io.File) {
   claim before finish(_, _, _) { save returned _ }
 
   images = read(folder) else return

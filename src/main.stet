@@ -71,18 +71,9 @@ fn Top.window(self, now: Moment) -> Window {
 }
 
 fn run(folder: Path, command: Command) {
-  // Another store may take the folder's name at any time. So a command opens one folder, and
-  // reaches every file through that, never by a path.
-  claim io.Folder.open_to_read.calls.size
-    + io.Folder.open_to_edit.calls.size
-    + io.Folder.open_or_create.calls.size
-    <= 1
-  claim never uses files except [
-    io.Folder.open_to_read, io.Folder.open_to_edit, io.Folder.open_or_create, io.Folder.lock,
-    io.Folder.exists, io.Folder.read, io.Folder.save, io.Folder.save_new, io.Folder.remove,
-    io.Folder.open, io.Folder.open_to_write, io.File.lock, io.File.size, io.File.read_exact,
-    io.File.write_at, io.File.resize, io.File.sync,
-  ]
+  // Another store may take the folder's name at any time, so the name is only looked up once.
+  // `open_or_create` counts as a call of `open_to_edit`.
+  claim io.Folder.open_to_read.calls.size + io.Folder.open_to_edit.calls.size <= 1
 
   match command {
     :init(init) => store.create(folder, init.per_page)
@@ -184,3 +175,24 @@ fn main() -> u8 {
 
   0
 }
+
+// Every file is reached through the folder that `run` opened, and never by a path.
+claim never uses files except [
+  io.Folder.open_to_read,
+  io.Folder.open_to_edit,
+  io.Folder.open_or_create,
+  io.Folder.lock,
+  io.Folder.exists,
+  io.Folder.read,
+  io.Folder.save,
+  io.Folder.save_new,
+  io.Folder.remove,
+  io.Folder.open,
+  io.Folder.open_to_write,
+  io.File.lock,
+  io.File.size,
+  io.File.read_exact,
+  io.File.write_at,
+  io.File.resize,
+  io.File.sync,
+]

@@ -64,6 +64,14 @@ test "the last hour includes this instant, and the one an hour ago" {
   expect not window.has(now + 1us) and not window.has(now - 1h - 1us)
 }
 
+test "the folder can be named in other ways" with scenarios {
+  folder = each("db/", "./db", "db/.", "db/../db")
+  with_store(() => {
+    succeed("{folder} vote 5 1")
+    expect run_command("{folder} show 5").stdout == "5 2027-03-01T08:45:00Z 8\n"
+  })
+}
+
 test "votes and scores change the ranking" with scenarios {
   with_store(() => {
     succeed("db vote 5 1")

@@ -12,6 +12,7 @@ import ./page { Damaged, Kind, PageNumber, Pointer, Words }
 const format_version = 2
 const oldest_format = 1
 
+const file_name = "pages"
 const max_listed = page.max_words - 2
 const no_list = Pointer { page: 0 }
 
@@ -20,7 +21,7 @@ pub type Access = reading | changing
 pub type Refusal = no_store | store_exists | unknown_format(Int)
 
 pub type Pager {
-  folder: Path,
+  folder: io.Folder,
   file: io.File,
   journaled: journal.Images,  // These take the place of what the file has.
   fresh: Set<PageNumber> = Set(),  // the pages that this transaction allocated
@@ -31,45 +32,45 @@ pub type Pager {
   pub readonly pages_read: Int = 0,
 }
 
-fn pages_path(folder: Path) -> Path { "{folder}/pages" }
-
 fn seal_header(page_count: PageNumber, spare_list: Pointer, roots: [Int]) -> List<u8> {
   var words: List<Int> = [format_version, page_count, spare_list.word()]
   words.extend(roots)
   page.seal(0, :header, words)
 }
 
-pub fn create(folder: Path, roots: [Int]) {
+pub fn create(path: Path, roots: [Int]) {
   // A store is never created beside a journal.
-  claim before io.save_new(_, _) {
-    any io.exists(path) returned false { path == journal.path_in(folder) }
+  claim before io.Folder.save_new(_, _, _) {
+    any io.Folder.exists(_, name) returned false { name == journal.file_name }
   }
 
-  io.make_folders(folder)
+  folder = io.Folder.open_or_create(path)
+  _turn = folder.lock()
 
   // A journal that was left behind would be copied over the new store.
-  if io.exists(journal.path_in(folder)) { fail Refusal.store_exists }
+  if folder.exists(journal.file_name) { fail Refusal.store_exists }
   header = seal_header(1, no_list, roots)
-  io.save_new(pages_path(folder), header) catch io.Error { reason: :exists, .. } {
+  folder.save_new(file_name, header) catch io.Error { reason: :exists, .. } {
     fail Refusal.store_exists
   }
 }
 
 // Waits for its turn, and returns the pager and the roots. Readers share a turn.
-pub fn open(folder: Path, access: Access) -> (Pager, Words) {
+pub fn open(path: Path, access: Access) -> (Pager, Words) {
   // No page is read before the file is locked, and no writer builds on an unfinished change.
   claim before Pager.read(_, _, _) {
     io.File.lock returned _ and (access is :reading or journal.recover returned _)
   }
 
-  file = open_locked(folder, access) catch io.Error { reason: :missing, .. } {
+  (folder, file) = open_locked(path, access) catch io.Error { reason: :missing, .. } {
     fail Refusal.no_store
   }
 
   if access is :changing { journal.recover(folder, file) }
 
   // A reader writes nothing, so it reads an unfinished change from the journal itself.
-  var pager = Pager { folder, file, journaled: journal.read(folder) else Map() }
+  journaled = journal.read(folder) else Map()
+  var pager = Pager { folder, file, journaled }
   var header = pager.read(Pointer { page: 0 }, :header)
   version = header.next()
   if not oldest_format <= version <= format_version { fail Refusal.unknown_format(version) }
@@ -79,16 +80,20 @@ pub fn open(folder: Path, access: Access) -> (Pager, Words) {
   (pager, header)
 }
 
-fn open_locked(folder: Path, access: Access) -> io.File {
-  path = pages_path(folder)
+fn open_locked(path: Path, access: Access) -> (io.Folder, io.File) {
   is_reader = access is :reading
-  file = if is_reader { io.open(path) } else { io.open_to_write(path, create: false) }
+  folder = if is_reader { io.Folder.open_to_read(path) } else { io.Folder.open_to_edit(path) }
+  file = if is_reader {
+    folder.open(file_name)
+  } else {
+    folder.open_to_write(file_name, create: false)
+  }
 
   // A writer holds the folder's lock while it waits for the file's. That keeps new readers out, so
   // a busy front page can't starve the votes.
-  _turnstile = io.lock("{folder}/", shared: is_reader)
+  _turnstile = folder.lock(shared: is_reader)
   file.lock(shared: is_reader)
-  file
+  (folder, file)
 }
 
 // Cuts off the pages that a failed change added. After a failed sync, a disk may never keep what's

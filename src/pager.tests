@@ -80,7 +80,7 @@ fn leave_a_journal() {
   var (pager, _) = open("db", :changing)
   pager.write(2, :index, [77])
   pager.journaled[0] = seal_header(pager.page_count, no_list, [2, 1, 2])
-  journal.save("db", pager.journaled)
+  journal.save(pager.folder, pager.journaled)
 }
 
 test "a reader sees an unfinished change, and the next writer finishes it" {

@@ -104,7 +104,7 @@ fn Store.find(edit self, number: Number) -> Story? {
 }
 
 pub fn top(folder: Path, window: Window, limit: Size) -> Answer {
-  claim io.File.write_at never called and io.save never called
+  claim io.File.write_at never called and io.Folder.save never called
   claim if succeeds {
     any query.top(_, _, asked, most) returned stories {
       asked == window and most == limit and result.stories == stories
