@@ -205,6 +205,25 @@ test "when the disk fails, the exit code says whether the vote counted" with sce
   })
 }
 
+test "a journal isn't used with pages that were restored from a backup" with scenarios {
+  with_store(() => {
+    backup = read_file_bytes("db/pages") else panic("the store has no pages")
+    succeed("db add 6 0 0")
+
+    // This vote is left in the journal.
+    set_disk_fault(:error_after(FailedSync.of_pages.good_syncs))
+    expect run_command("db vote 1 1").exit_code == 0
+    set_disk_fault(:ok)
+
+    write_file("db/pages", backup)
+    for command in ["db vote 1 1", "db top -n 1", "db show 1", "db check"] {
+      outcome = run_command(command)
+      expect read_file_bytes("db/pages") == backup
+      expect outcome == failure(4, "the journal and the file of pages don't belong together")
+    }
+  })
+}
+
 test "a reader that goes away ends the tool with 141" with scenarios {
   with_store(() => {
     process = start_command("db top")
