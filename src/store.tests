@@ -100,7 +100,10 @@ test "the pages that a query reports are those that it read from the file" {
   expect answer.pages_read == Disk.read_at.calls.size - reads_before
 }
 
-data Version { stories: List<Story>, images: List<List<u8>> }
+// `journal` is the one that led to this version.
+data Version { stories: List<Story>, images: List<List<u8>>, journal: List<u8> }
+
+fn Version.file(self) -> List<u8> { @images.flat_map(image => image) }
 
 // Makes changes that split the index, rebuild branches and reuse spare pages. Returns the store as
 // each of them left it.
@@ -113,9 +116,16 @@ fn history(edit rng: random.Rng) -> List<Version> {
     })
 
     changes.push(:vote(4 * rng.below(6), 1))
-    expect_like_the_model(edit model, changes)
+    model = after_batch(model, changes) else panic("the changes are all allowed")
+
+    // The journal's removal fails, so that there's a copy of it to keep.
+    FileControl.remove_in.answer_next(:failed(:other))
+    expect apply("db", changes) is not none
+    journal = Fs.files.swap_remove("db/journal") else panic("the journal was removed")
+    expect everything() == sort_whole_window(model, Window {}, model.size)
+    expect check("db").stories == model.size
     images = Fs.files["db/pages"].chunks(page.size).map(image => copy image)
-    versions.push(Version { stories: model, images })
+    versions.push(Version { stories: model, images, journal })
   }
 
   versions
@@ -140,11 +150,36 @@ test "whichever page's write is lost, no answer mixes an old page with new ones"
   for earlier in versions {
     for number, stale in earlier.images {
       if stale == latest.images[number] { continue }
-      Fs.files["db/pages"] = latest.images.flat_map(image => image)
+      Fs.files["db/pages"] = latest.file()
       Fs.files["db/pages"][number * page.size..(number + 1) * page.size].copy_from(stale)
 
       // Nothing points to the header, so an old one may lead to the whole of an earlier store.
       expect_right_or_reported(if number == 0 { earlier.stories } else { latest.stories })
+    }
+  }
+}
+
+test "whichever copy of the pages a journal is beside, it's finished or nothing is touched" (
+  seed: u32,
+) {
+  var rng = random.new(seed)
+  versions = history(edit rng)
+  for change, changed in versions {
+    for copied, restored in versions {
+      Fs.files["db/pages"] = restored.file()
+      Fs.files["db/journal"] = changed.journal
+      listed = some(everything()) catch _ { none }
+      is_finished = (apply("db", []) is none) catch _ { false }
+
+      // A copy from just before a change will do, if the change wrote no page outside its journal.
+      expect is_finished == (copied == change) or copied == change - 1
+      if is_finished {
+        expect listed == sort_whole_window(changed.stories, Window {}, changed.stories.size)
+        expect Fs.files["db/pages"] == changed.file()
+      } else {
+        expect listed is none
+        expect Fs.files["db/pages"] == restored.file() and Fs.files["db/journal"] == changed.journal
+      }
     }
   }
 }
