@@ -2,39 +2,82 @@
 // It's saved atomically, so the change is made at the instant that the journal appears. From then
 // on, copying it into the file of pages can be cut short and repeated any number of times.
 import io
-import ./page { PageNumber }
+import ./page { PageNumber, Pointer }
 
 pub const file_name = "journal"
+const max_base = page.max_words - 1
 
 pub type Images = Map<PageNumber, List<u8>>
 
-pub data DamagedJournal {}
+// `base` tells the file that the change was made for from any other copy. It points to that file's
+// header, and then to the pages that the change wrote straight to it. Only a pageful is saved, and
+// a journal from an earlier version has none.
+pub data Journal { base: List<Pointer> = [], images: Images = Map() }
+
+pub table JournalError | message: Str {
+  damaged              | "the journal is damaged"
+  foreign              | "the journal and the file of pages don't belong together"
+}
 
 // The journal appeared, but the disk didn't confirm that it would last.
 pub data Unconfirmed { cause: io.Error }
 
-// Returns the images of a change that wasn't finished, if there is one.
-pub fn read(folder: io.Folder) -> Images? {
+// Returns a change that wasn't finished, if there is one.
+pub fn read(folder: io.Folder, pages: io.File) -> Journal? {
   contents = folder.read(file_name) catch io.Error { reason: :missing, .. } { return none }
-  var images = Images(), last: PageNumber? = none
+  journal = decode(contents) else fail JournalError.damaged
+  if not journal.belongs_with(pages) { fail JournalError.foreign }
+  journal
+}
+
+fn decode(contents: [u8]) -> Journal? {
+  var journal = Journal {}, last: PageNumber? = none
   for image in contents.chunks(page.size) {
-    number = page.number_of(image) else fail DamagedJournal {}
-    images[number] = image
-    last = number
+    number = try page.number_of(image)
+    if page.has_kind(image, :journal_base) {
+      journal.base = decode_base(image) catch _ { return none }
+    } else {
+      journal.images[number] = image
+      last = number
+    }
   }
 
   // A crash can't cut a journal short, so one with no header at its end has been damaged.
-  if last != 0 { fail DamagedJournal {} }
-  images
+  if last == 0 { journal } else { none }
+}
+
+fn decode_base(image: [u8]) -> List<Pointer> {
+  var words = page.unseal(Pointer { page: 0 }, :journal_base, image)
+  List.filled_by(words.next_between(0, max_base), _ => words.next_pointer())
+}
+
+// The base has the header's number, so a version that knows of no base puts the header in its
+// place.
+fn Journal.encode(self) -> List<u8> {
+  base = @base.first_items(max_base)
+  var contents = page.seal(0, :journal_base, [base.size].list() + base.map(known => known.word()))
+  for _, image in @images { contents.extend(image) }
+  contents
+}
+
+fn Journal.belongs_with(self, pages: io.File) -> Bool {
+  // Once the copy has reached the header, it's new or torn, and the base is out of date.
+  header = pointer_in(pages, 0) else return true
+  header == page.pointer_to(0, @images[0])
+    or @base.all(known => pointer_in(pages, known.page) == known)
+}
+
+// Returns none if the page is missing or damaged.
+fn pointer_in(pages: io.File, number: PageNumber) -> Pointer? {
+  image = try pages.read_exact(number * page.size, page.size)
+  if page.number_of(image) == number { page.pointer_to(number, image) } else { none }
 }
 
 // Makes the change. If this fails with an io.Error, the change wasn't made.
-pub fn save(folder: io.Folder, images: Images) {
+pub fn save(folder: io.Folder, journal: Journal) {
   claim if succeeds { io.Folder.save returned _ }
 
-  var contents = List<u8>()
-  for _, image in images { contents.extend(image) }
-  folder.save(file_name, contents) catch cause {
+  folder.save(file_name, journal.encode()) catch cause {
     // A journal that appeared has to stay. If it were removed, a power cut could bring it back
     // after a later change had reused the spare pages that it points to.
     has_appeared = folder.exists(file_name) catch _ { fail Unconfirmed { cause } }
@@ -63,9 +106,9 @@ pub fn finish(folder: io.Folder, images: Images, pages: io.File) {
 pub fn recover(folder: io.Folder, pages: io.File) {
   claim before finish(_, _, _) { save returned _ }
 
-  images = read(folder) else return
+  journal = read(folder, pages) else return
 
   // The run that left the journal may have died before the disk confirmed it.
-  save(folder, images) catch Unconfirmed(unconfirmed) { fail unconfirmed.cause }
-  finish(folder, images, pages)
+  save(folder, journal) catch Unconfirmed(unconfirmed) { fail unconfirmed.cause }
+  finish(folder, journal.images, pages)
 }

@@ -160,7 +160,7 @@ fn main() -> u8 {
       page.Damaged(damaged) => {
         report(:damaged, "page {damaged.page} is damaged: {damaged.problem.message}")
       }
-      journal.DamagedJournal(_) => report(:damaged, "the journal is damaged")
+      journal.JournalError(error) => report(:damaged, error.message)
       audit.Disagreement(about) => {
         report(:damaged, "the index and the tree disagree about story {about.number}")
       }

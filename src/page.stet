@@ -36,6 +36,7 @@ pub table Kind | tag: Str {
   stories      | "TREE"
   index        | "INDX"
   spare_list   | "SPAR"
+  journal_base | "BASE"
 }
 
 pub table Problem | message: Str {
@@ -74,6 +75,10 @@ pub fn number_of(image: [u8]) -> PageNumber? {
   PageNumber.of(try image.le_i64(number_at))
 }
 
+pub fn has_kind(image: [u8], kind: Kind) -> Bool {
+  image.slice(tag_at, number_at) == kind.tag.bytes
+}
+
 pub fn pointer_to(number: PageNumber, image: [u8]) -> Pointer {
   require image.size == size
 
@@ -88,7 +93,7 @@ fn checksum(image: [u8]) -> u32 {
 
 // Reads a page's words in order. Each method fails if its word is out of range.
 pub type Words { pub readonly page: PageNumber, image: List<u8>, at: Size = words_at }
-  where at <= size
+  where at <= size, image.size == size
 
 pub fn unseal(pointer: Pointer, kind: Kind, take image: List<u8>) -> Words {
   // No words are read from an image that's damaged, or that isn't the one that was pointed to.
@@ -101,7 +106,7 @@ pub fn unseal(pointer: Pointer, kind: Kind, take image: List<u8>) -> Words {
 
   number = pointer.page
   found = number_of(image) else fail Damaged { page: number, problem: :bad_checksum }
-  if found != number or image.slice(tag_at, number_at) != kind.tag.bytes {
+  if found != number or not has_kind(image, kind) {
     fail Damaged { page: number, problem: :misplaced }
   }
 
@@ -111,6 +116,8 @@ pub fn unseal(pointer: Pointer, kind: Kind, take image: List<u8>) -> Words {
 
   Words { page: number, image }
 }
+
+pub fn Words.pointer(self) -> Pointer { pointer_to(@page, @image) }
 
 pub fn Words.damaged(self, problem: Problem) -> Damaged { Damaged { page: @page, problem } }
 

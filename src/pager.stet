@@ -5,7 +5,7 @@
 // A page that the last commit doesn't use is written straight to the file, since nothing leads to
 // it yet. Every other write waits in memory, and goes through the journal.
 import io
-import ./journal
+import ./journal { Journal }
 import ./page { Damaged, Kind, PageNumber, Pointer, Words }
 
 // Format 1 is format 2 with no checksums in its pointers. They're filled in as pages are written.
@@ -24,6 +24,7 @@ pub type Pager {
   folder: io.Folder,
   file: io.File,
   journaled: journal.Images,  // These take the place of what the file has.
+  base: Map<PageNumber, Pointer> = Map(),  // the old header, and the fresh pages as written
   fresh: Set<PageNumber> = Set(),  // the pages that this transaction allocated
   reusable: List<PageNumber> = [],  // spare pages that the last commit doesn't use either
   released: List<PageNumber> = [],  // These can't be reused until this transaction has committed.
@@ -69,9 +70,10 @@ pub fn open(path: Path, access: Access) -> (Pager, Words) {
   if access is :changing { journal.recover(folder, file) }
 
   // A reader writes nothing, so it reads an unfinished change from the journal itself.
-  journaled = journal.read(folder) else Map()
+  journaled = (journal.read(folder, file) else Journal {}).images
   var pager = Pager { folder, file, journaled }
   var header = pager.read(Pointer { page: 0 }, :header)
+  pager.base[0] = header.pointer()
   version = header.next()
   if not oldest_format <= version <= format_version { fail Refusal.unknown_format(version) }
   pager.page_count = header.next_page()
@@ -176,6 +178,7 @@ pub fn Pager.write(edit self, number: PageNumber, kind: Kind, words: [Int]) -> i
   pointer = page.pointer_to(number, image)
   if @fresh.has(number) {
     @file.write_at(number * page.size, image)
+    @base[number] = pointer
   } else {
     @journaled[number] = image
   }
@@ -196,7 +199,7 @@ pub fn Pager.commit(edit self, roots: [Int]) -> io.Error? {
   // The journal mustn't lead to a page that a power cut could still take away.
   if not @fresh.is_empty() { @file.sync() }
   @journaled[0] = seal_header(@page_count, @next_spare_list, roots)
-  journal.save(@folder, @journaled)
+  journal.save(@folder, Journal { base: @base.values(), images: @journaled })
   journal.finish(@folder, @journaled, @file) catch cause { return cause }
   none
 }

@@ -80,7 +80,7 @@ fn leave_a_journal() {
   var (pager, _) = open("db", :changing)
   pager.write(2, :index, [77])
   pager.journaled[0] = seal_header(pager.page_count, no_list, [2, 1, 2])
-  journal.save(pager.folder, pager.journaled)
+  journal.save(pager.folder, Journal { base: pager.base.values(), images: pager.journaled })
 }
 
 test "a reader sees an unfinished change, and the next writer finishes it" {
@@ -88,6 +88,34 @@ test "a reader sees an unfinished change, and the next writer finishes it" {
   expect stored_values() == [11, 77] and Fs.files.has("db/journal")
   expect add_one_and_append(30) is none
   expect stored_values() == [12, 78, 30] and not Fs.files.has("db/journal")
+}
+
+test "a journal from before there were bases is still finished" {
+  leave_a_journal()
+  Fs.files["db/journal"].remove_range(0, page.size)
+  expect stored_values() == [11, 77]
+  expect add_one_and_append(30) is none
+  expect stored_values() == [12, 78, 30]
+}
+
+test "a journal is finished if its copy tore the header" {
+  leave_a_journal()
+  Fs.files["db/pages"][20] ^= 1
+  expect stored_values() == [11, 77]
+  expect add_one_and_append(30) is none
+  expect stored_values() == [12, 78, 30]
+}
+
+test "a journal is finished if its change wrote more new pages than a base lists" {
+  create("db", [0])
+  var (pager, _) = open("db", :changing)
+  pages = List.filled_by(page.max_words + 1, _ => pager.allocate())
+  for number in pages { pager.write(number, :index, [number]) }
+  pager.journaled[0] = seal_header(pager.page_count, no_list, [1, pages.size])
+  journal.save(pager.folder, Journal { base: pager.base.values(), images: pager.journaled })
+  _ = take pager
+  expect add_one_and_append(30) is none
+  expect stored_values() == [pages.size + 1, 30]
 }
 
 test "a power cut in the change after an unfinished one loses neither" {
@@ -131,15 +159,16 @@ test "a change leaves alone the journal of a store that takes its folder's name"
 test "a journal that's damaged or cut short is reported, and never copied" {
   leave_a_journal()
   before = copy Fs.files["db/pages"]
-  match each(0..4) {
+  match each(0..5) {
     0 => Fs.files["db/journal"][100] ^= 1
     1 => Fs.files["db/journal"].truncate(page.size)
     2 => Fs.files["db/journal"].truncate(page.size + 1)
+    3 => Fs.files["db/journal"].truncate(2 * page.size)
     else => Fs.files["db/journal"].clear()
   }
 
-  expect stored_values() fails journal.DamagedJournal {}
-  expect add_one_and_append(30) fails journal.DamagedJournal {}
+  expect stored_values() fails journal.JournalError.damaged
+  expect add_one_and_append(30) fails journal.JournalError.damaged
   expect Fs.files["db/pages"] == before
 }
 

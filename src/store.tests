@@ -1,6 +1,7 @@
 import random
 import system { FakeDisk }
 import ./helpers { seconds_window, sort_whole_window, story_at }
+import ./journal { JournalError }
 import ./page { Damaged }
 
 with Fs, Disk, FileInfo, FileControl = FakeDisk.new()
@@ -168,8 +169,8 @@ test "whichever copy of the pages a journal is beside, it's finished or nothing 
     for copied, restored in versions {
       Fs.files["db/pages"] = restored.file()
       Fs.files["db/journal"] = changed.journal
-      listed = some(everything()) catch _ { none }
-      is_finished = (apply("db", []) is none) catch _ { false }
+      listed = some(everything()) catch JournalError.foreign { none }
+      is_finished = (apply("db", []) is none) catch JournalError.foreign { false }
 
       // A copy from just before a change will do, if the change wrote no page outside its journal.
       expect is_finished == (copied == change) or copied == change - 1
