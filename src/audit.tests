@@ -100,6 +100,18 @@ test "a page that nothing leads to is found" {
   expect store.check("db") fails Damaged { page: 4, problem: :leaked }
 }
 
+test "a file that's cut short is found, even if it only lost a spare page" {
+  start()
+  Fs.files["db/pages"].extend(page.seal(4, :spare_list, [0, 1, 5]) + page.seal(5, :stories, []))
+  forge(header, :header, 1, 6)  // the count of pages
+  forge(header, :header, 2, 4)  // the list of spare pages
+  expect store.check("db").spare_pages == 2
+
+  Fs.files["db/pages"].truncate(5 * page.size)
+  expect store.apply("db", [:vote(4, 1)]) fails Damaged { page: 5, problem: :cut_short }
+  expect store.check("db") fails Damaged { page: 5, problem: :cut_short }
+}
+
 test "a page that's lost or used twice is found" {
   expect account_for_pages([3, 1, 2], 4) succeeds
   expect account_for_pages([3, 1], 4) fails Damaged { page: 2, problem: :leaked }
