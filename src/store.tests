@@ -160,6 +160,34 @@ test "whichever page's write is lost, no answer mixes an old page with new ones"
   }
 }
 
+fn ends_in_a_spare_page() -> Bool {
+  var store = open("db", :reading)
+  store.pages.spare_pages().has(store.pages.page_count - 1)
+}
+
+test "whichever page is cut off or damaged, a store that passes check takes changes" (seed: u32) {
+  var rng = random.new(seed), count = 0
+  create("db", 3)
+  while count < 60 and not ends_in_a_spare_page() {
+    batch = List.filled_by(rng.between(1, 9), at => story_at(count + at, count + at, rng.below(9)))
+    expect apply("db", batch.map(story => Change.add(story))) is none
+    count += batch.size
+  }
+
+  whole = copy Fs.files["db/pages"]
+  votes = List.filled_by(count, at => Change.vote(at, rng.below(9)))
+  for start in 0..whole.size by page.size {
+    for is_cut in [true, false] {
+      Fs.files["db/pages"] = whole
+      at = start + rng.below(page.size)
+      if is_cut { Fs.files["db/pages"].truncate(at) } else { Fs.files["db/pages"][at] ^= 1 }
+      _ = check("db") catch Damaged(_) { continue }
+      expect apply("db", votes + [Change.add(story_at(count, count, 0))]) is none
+      expect check("db").stories == count + 1
+    }
+  }
+}
+
 test "whichever copy of the pages a journal is beside, it's finished or nothing is touched" (
   seed: u32,
 ) {
