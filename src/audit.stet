@@ -16,6 +16,7 @@ pub data Disagreement { number: Number }
 type Survey { keys: List<Key> = [], pages: List<PageNumber> = [] }
 
 pub fn check(edit pager: Pager, stories: Tree, edit numbers: Index) -> Summary {
+  pager.check_size()
   var survey = Survey {}, levels = 0
   if stories.root is some(root) {
     levels = survey.branch(edit pager, stories.capacity, root, none)

@@ -78,7 +78,11 @@ pub fn open(path: Path, access: Access) -> (Pager, Words) {
   if not oldest_format <= version <= format_version { fail Refusal.unknown_format(version) }
   pager.page_count = header.next_page()
   pager.next_spare_list = header.next_pointer()
-  if access is :changing { pager.drop_abandoned_pages() }
+  if access is :changing {
+    pager.check_size()
+    pager.drop_abandoned_pages()
+  }
+
   (pager, header)
 }
 
@@ -98,13 +102,17 @@ fn open_locked(path: Path, access: Access) -> (io.Folder, io.File) {
   (folder, file)
 }
 
+// Fails if the file lacks any of its pages, even a spare one.
+pub fn Pager.check_size(self) {
+  size = @file.size()
+  if size < @page_count * page.size { fail Damaged { page: size / page.size, problem: :cut_short } }
+}
+
 // Cuts off the pages that a failed change added. After a failed sync, a disk may never keep what's
 // written to those blocks, so they can't just be overwritten.
 fn Pager.drop_abandoned_pages(self) {
   wanted = @page_count * page.size
-  size = @file.size()
-  if size < wanted { fail Damaged { page: size / page.size, problem: :cut_short } }
-  if size > wanted { @file.resize(wanted) }
+  if @file.size() > wanted { @file.resize(wanted) }
 }
 
 pub fn Pager.read(edit self, pointer: Pointer, kind: Kind) -> Words {
