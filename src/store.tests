@@ -160,6 +160,17 @@ test "whichever page's write is lost, no answer mixes an old page with new ones"
   }
 }
 
+test "a change that finds the header out of date doesn't cut off the newer pages" {
+  create("db", 3)
+  expect apply("db", [:add(story_at(0, 0, 0))]) is none
+  stale = copy Fs.files["db/pages"][..page.size]
+  expect apply("db", List.filled_by(9, at => Change.add(story_at(at + 1, at, 0)))) is none
+  Fs.files["db/pages"][..page.size].copy_from(stale)
+  size = Fs.files["db/pages"].size
+  expect apply("db", [:vote(0, 1)]) fails Damaged { .. }
+  expect Fs.files["db/pages"].size == size
+}
+
 fn ends_in_a_spare_page() -> Bool {
   var store = open("db", :reading)
   store.pages.spare_pages().has(store.pages.page_count - 1)
