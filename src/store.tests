@@ -144,6 +144,14 @@ fn expect_right_or_reported(stories: [Story]) {
   }
 }
 
+// A batch that's empty, is refused or meets damage has to leave every byte as it was.
+fn expect_made_or_untouched(changes: [Change]) {
+  before = copy Fs.files
+  is_made = (apply("db", changes) is none) catch Damaged(_) | Refused(_) { false }
+  expect (is_made and not changes.is_empty()) or Fs.files == before
+  Fs.files = before
+}
+
 test "whichever page's write is lost, no answer mixes an old page with new ones" (seed: u32) {
   var rng = random.new(seed)
   versions = history(edit rng)
@@ -156,6 +164,9 @@ test "whichever page's write is lost, no answer mixes an old page with new ones"
 
       // Nothing points to the header, so an old one may lead to the whole of an earlier store.
       expect_right_or_reported(if number == 0 { earlier.stories } else { latest.stories })
+      expect_made_or_untouched([])
+      expect_made_or_untouched([:vote(rng.below(25), 9)])
+      expect_made_or_untouched([:add(story_at(rng.between(20, 30), rng.below(24), rng.below(9)))])
     }
   }
 }
