@@ -29,6 +29,7 @@ pub type Pager {
   reusable: List<PageNumber> = [],  // spare pages that the last commit doesn't use either
   released: List<PageNumber> = [],  // These can't be reused until this transaction has committed.
   next_spare_list: Pointer = no_list,  // the first list that hasn't been read
+  abandoned_at: Int? = none,  // where the pages that a failed change added start, in bytes
   pub readonly page_count: PageNumber = 1,
   pub readonly pages_read: Int = 0,
 }
@@ -80,7 +81,8 @@ pub fn open(path: Path, access: Access) -> (Pager, Words) {
   pager.next_spare_list = header.next_pointer()
   if access is :changing {
     pager.check_size()
-    pager.drop_abandoned_pages()
+    wanted = pager.page_count * page.size
+    if pager.file.size() > wanted { pager.abandoned_at = wanted }
   }
 
   (pager, header)
@@ -110,9 +112,11 @@ pub fn Pager.check_size(self) {
 
 // Cuts off the pages that a failed change added. After a failed sync, a disk may never keep what's
 // written to those blocks, so they can't just be overwritten.
-fn Pager.drop_abandoned_pages(self) {
-  wanted = @page_count * page.size
-  if @file.size() > wanted { @file.resize(wanted) }
+//
+// This waits for the first write. If it's the header that's out of date, those pages are in use,
+// and the transaction's reads have to get the chance to notice.
+fn Pager.drop_abandoned_pages(edit self) {
+  if @abandoned_at.take() is some(size) { @file.resize(size) }
 }
 
 pub fn Pager.read(edit self, pointer: Pointer, kind: Kind) -> Words {
@@ -182,6 +186,7 @@ pub fn Pager.spare_pages(edit self) -> List<PageNumber> {
 pub fn Pager.write(edit self, number: PageNumber, kind: Kind, words: [Int]) -> ignorable Pointer {
   claim if not (old @fresh).has(number) { io.File.write_at never called }
 
+  @drop_abandoned_pages()
   image = page.seal(number, kind, words)
   pointer = page.pointer_to(number, image)
   if @fresh.has(number) {
