@@ -205,6 +205,16 @@ test "when the disk fails, the exit code says whether the vote counted" with sce
   })
 }
 
+test "an init whose last sync fails doesn't say that it made no store" with scenarios {
+  scenarios.run(main, autostart: false, () => {
+    set_disk_fault(:error_after(2))
+    outcome = run_command("db init")
+    set_disk_fault(:ok)
+    expect run_command("db check").exit_code == 0
+    expect outcome.exit_code == 5
+  })
+}
+
 test "a journal isn't used with pages that were restored from a backup" with scenarios {
   with_store(() => {
     backup = read_file_bytes("db/pages") else panic("the store has no pages")
