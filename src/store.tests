@@ -1,7 +1,8 @@
+import io
 import random
 import system { FakeDisk }
 import ./helpers { seconds_window, sort_whole_window, story_at }
-import ./journal { JournalError }
+import ./journal { JournalError, Unconfirmed }
 import ./page { Damaged }
 
 with Fs, Disk, FileInfo, FileControl = FakeDisk.new()
@@ -91,6 +92,32 @@ test "a refused batch says which change was refused, and why, and changes no byt
   expect apply("db", [:set_score(2, 1)]) fails Refused { position: 0, reason: :no_such_story(2) }
   expect look_up("db", 2) fails Reason.no_such_story(2)
   expect Fs.files == before
+}
+
+fn stories_if_created() -> List<Story>? {
+  some(everything()) catch pager.Refusal.no_store { none }
+}
+
+test "whichever write or sync fails, a call fails with a disk error just if it changed nothing" {
+  steps: List<Change?> = [none, :add(story_at(1, 1, 1)), :vote(1, 1)]
+  (failing_step, failing_change) = (each(0..steps.size), each(0..16))
+  for at, step in steps[..=failing_step] {
+    before = stories_if_created()
+    if at == failing_step { Fs.failing_changes = [failing_change] }
+    is_made = {
+      if step is some(change) { _ = apply("db", [change]) } else { create("db", 3) }
+      true
+    } catch failure {
+      match failure {
+        Unconfirmed(_) => true
+        io.Error(_) => false
+        else => fail failure
+      }
+    }
+
+    Fs.failing_changes = []
+    expect is_made == (stories_if_created() != before)
+  }
 }
 
 test "the pages that a query reports are those that it read from the file" {
