@@ -19,7 +19,7 @@ pub table JournalError | message: Str {
   foreign              | "the journal and the file of pages don't belong together"
 }
 
-// The journal appeared, but the disk didn't confirm that it would last.
+// A journal or a new store appeared, but the disk didn't confirm that it would last.
 pub data Unconfirmed { cause: io.Error }
 
 // Returns a change that wasn't finished, if there is one.
@@ -77,13 +77,16 @@ fn pointer_in(pages: io.File, number: PageNumber) -> Pointer? {
 pub fn save(folder: io.Folder, journal: Journal) {
   claim if succeeds { io.Folder.save returned _ }
 
-  folder.save(file_name, journal.encode()) catch cause {
-    // A journal that appeared has to stay. If it were removed, a power cut could bring it back
-    // after a later change had reused the spare pages that it points to.
-    has_appeared = folder.exists(file_name) catch _ { fail Unconfirmed { cause } }
-    if has_appeared { fail Unconfirmed { cause } }
-    fail cause
-  }
+  // A journal that appeared has to stay. If it were removed, a power cut could bring it back after
+  // a later change had reused the spare pages that it points to.
+  folder.save(file_name, journal.encode()) catch cause { fail_save(folder, file_name, cause) }
+}
+
+// Passes on a save's error, or fails with Unconfirmed if its file may have appeared all the same.
+pub fn fail_save(folder: io.Folder, name: Str, cause: io.Error) -> never {
+  has_appeared = folder.exists(name) catch _ { fail Unconfirmed { cause } }
+  if has_appeared { fail Unconfirmed { cause } }
+  fail cause
 }
 
 // Copies a saved journal's images into the file of pages, and removes the journal.

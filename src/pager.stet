@@ -49,12 +49,10 @@ pub fn create(path: Path, roots: [Int]) {
   folder = io.Folder.open_or_create(path)
   _turn = folder.lock()
 
-  // A journal that was left behind would be copied over the new store.
-  if folder.exists(journal.file_name) { fail Refusal.store_exists }
+  // A journal that was left behind is part of an earlier store.
+  if folder.exists(journal.file_name) or folder.exists(file_name) { fail Refusal.store_exists }
   header = seal_header(1, no_list, roots)
-  folder.save_new(file_name, header) catch io.Error { reason: :exists, .. } {
-    fail Refusal.store_exists
-  }
+  folder.save_new(file_name, header) catch cause { journal.fail_save(folder, file_name, cause) }
 }
 
 // Waits for its turn, and returns the pager and the roots. Readers share a turn.
