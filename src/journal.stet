@@ -24,6 +24,8 @@ pub data Unconfirmed { cause: io.Error }
 
 // Returns a change that wasn't finished, if there is one.
 pub fn read(folder: io.Folder, pages: io.File) -> Journal? {
+  claim if succeeds and result is none { io.Folder.read failed io.Error { reason: :missing, .. } }
+
   contents = folder.read(file_name) catch io.Error { reason: :missing, .. } { return none }
   journal = decode(contents) else fail JournalError.damaged
   if not journal.belongs_with(pages) { fail JournalError.foreign }
@@ -75,7 +77,9 @@ fn pointer_in(pages: io.File, number: PageNumber) -> Pointer? {
 
 // Makes the change. If this fails with an io.Error, the change wasn't made.
 pub fn save(folder: io.Folder, journal: Journal) {
-  claim if succeeds { io.Folder.save returned _ }
+  claim if succeeds {
+    any io.Folder.save(_, name, _, _, is_durable) returned _ { name == file_name and is_durable }
+  }
 
   // A journal that appeared has to stay. If it were removed, a power cut could bring it back after
   // a later change had reused the spare pages that it points to.
@@ -92,7 +96,9 @@ pub fn fail_save(folder: io.Folder, name: Str, cause: io.Error) -> never {
 // Copies a saved journal's images into the file of pages, and removes the journal.
 pub fn finish(folder: io.Folder, images: Images, pages: io.File) {
   claim before io.Folder.remove(_, _, _) {
-    io.File.sync returned _ and io.File.write_at never failed
+    io.File.sync returned _
+      and io.File.write_at never failed
+      and io.File.write_at.calls.size == images.size
   }
 
   claim before io.File.write_at(_, _, _) { io.File.sync never called }
@@ -108,6 +114,10 @@ pub fn finish(folder: io.Folder, images: Images, pages: io.File) {
 // Finishes any change that an earlier run left unfinished.
 pub fn recover(folder: io.Folder, pages: io.File) {
   claim before finish(_, _, _) { save returned _ }
+  claim if succeeds {
+    read returned none
+      or any read(_, _) returned some(found) { finish(images: found.images) returned _ }
+  }
 
   journal = read(folder, pages) else return
 

@@ -57,9 +57,12 @@ pub fn create(path: Path, roots: [Int]) {
 
 // Waits for its turn, and returns the pager and the roots. Readers share a turn.
 pub fn open(path: Path, access: Access) -> (Pager, Words) {
-  // No page is read before the file is locked, and no writer builds on an unfinished change.
+  // No page is read before the file is locked. A writer has it to itself, and doesn't build on an
+  // unfinished change.
   claim before Pager.read(_, _, _) {
-    io.File.lock returned _ and (access is :reading or journal.recover returned _)
+    any io.File.lock(_, _, is_shared) returned _ {
+      access is :reading or (not is_shared and journal.recover returned _)
+    }
   }
 
   (folder, file) = open_locked(path, access) catch io.Error { reason: :missing, .. } {
