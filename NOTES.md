@@ -5,8 +5,15 @@
 - Should a story carry a title or a link? SPEC.md names only its number, publication time and
   score, so the aggregator keeps the rest under the story's number.
 - Who wins a tie? SPEC.md says "settled by story number". Here the lower number comes first.
-- Must a store that has gone back to an earlier change, header and all, be noticed? That would take
-  a record outside the store's folder. Here it isn't noticed (rule 7).
+- Must a lost write of the header always be noticed? Here it sometimes isn't (rule 7), and at worst
+  a store's whole first batch vanishes. A second copy of the header would show it, at the cost of a
+  new format and one more page read in every query. To notice a store that has gone back whole would
+  take a record outside its folder.
+- Should a format 1 store have all its checksums recorded at its first change? That change would
+  rewrite most of the file. Here each is recorded when its page is next written (rule 7).
+- Should a batch be refused if its last line has no line ending? Here it's accepted, so if the
+  sender dies partway through `vote 1 120`, the batch is made with `vote 1 12`. Refusing it would
+  break senders that leave the ending off. A closing line would also catch a cut between lines.
 
 ## Rules that must always hold
 1. No story outranks one held in a page above it.
@@ -32,7 +39,10 @@
 - The file of pages never shrinks. Spare pages are reused by later changes. It can't grow past
   2^32 pages (16 TiB).
 - DIR may be a link, and another store's folder may take its name at any time. A command that's
-  running finishes in the store that it opened. The files inside DIR can't be symbolic links.
+  running finishes in the store that it opened, though one that starts just as the link changes may
+  exit with 3. The files inside DIR can't be symbolic links.
+- A journal that's beside the wrong file of pages stops every command until one of the two is put
+  right by hand.
 - `init` is refused if the folder has a journal, even with no file of pages.
 - A store in format 1 is read as it is. Its first change makes it format 2, which earlier versions of
   the program refuse.
