@@ -115,6 +115,28 @@ test "a batch with a bad line names it, and changes nothing" with scenarios {
   })
 }
 
+fn cut_off_at(line_number: Int) -> CommandResult {
+  failure(2, "line {line_number}: it has no line ending, so the batch may have been cut off")
+}
+
+test "a batch that's cut off in a line is refused, and can be sent again" with scenarios {
+  scenarios.run(main, autostart: false, () => {
+    succeed("db init")
+    adds = "add 1 2027-01-07T08:00:00Z 40\n\nadd 2 2027-01-07T08:30:00Z 50\r\n"
+    expect run_command("db apply", input: adds) == CommandResult {}
+
+    before = read_file_bytes("db/pages")
+    expect run_command("db apply", input: "vote 2 5\nvote 1 12") == cut_off_at(2)
+    expect run_command("db apply", input: "vote 9 1\n\nvote 1 120\r") == cut_off_at(3)
+    expect run_command("db apply", input: "vote 2 5\nadd 3 2027-01-0") == cut_off_at(2)
+    expect run_command("db apply", input: "vote 2 5\n  ") == cut_off_at(2)
+    expect read_file_bytes("db/pages") == before
+
+    expect run_command("db apply", input: "vote 1 120\n") == CommandResult {}
+    expect run_command("db top").stdout == "1 2027-01-07T08:00:00Z 160\n2 2027-01-07T08:30:00Z 50\n"
+  })
+}
+
 test "a wrong command line exits with 2" with scenarios {
   with_store(() => {
     for command in [
