@@ -3,6 +3,7 @@ import server/scenarios {
   CommandResult, check_all_or_nothing, check_concurrent, read_file_bytes, run_command,
   set_disk_fault, start_command, write_file,
 }
+import ./helpers
 
 // Runs a test on a store whose pages hold three stories, so that these five need two levels.
 fn with_store(scene: fn()) {
@@ -134,6 +135,77 @@ test "a batch that's cut off in a line is refused, and can be sent again" with s
 
     expect run_command("db apply", input: "vote 1 120\n") == CommandResult {}
     expect run_command("db top").stdout == "1 2027-01-07T08:00:00Z 160\n2 2027-01-07T08:30:00Z 50\n"
+  })
+}
+
+// The lines of a generated batch, for a store that has just story 1.
+type Action = add(score: i16) | score(i16) | vote(i16) | blank
+data SentLine { action: Action, is_padded: Bool, has_carriage_return: Bool }
+type SentLines = List<SentLine> where it.size <= 4
+
+// Returns the line's text, and makes its change to the model.
+fn SentLine.send(self, edit stories: List<Story>) -> Text {
+  words = match @action {
+    :add(score) => {
+      stories.push(helpers.story_at(stories.size + 1, 0, score))
+      "add {stories.size} 0 {score}"
+    }
+    :score(score) => {
+      stories[0].score = score
+      "score 1 {score}"
+    }
+    :vote(points) => {
+      stories[0].score += points
+      "vote 1 {points}"
+    }
+    :blank => ""
+  }
+
+  padding = if @is_padded { " " } else { "" }
+  ending = if @has_carriage_return { "\r\n" } else { "\n" }
+  "{padding}{words}{padding}{ending}"
+}
+
+type PieceSize = Int where 1 <= it <= 100
+
+// Runs `apply` for a sender that writes a few bytes at a time, and then goes away.
+fn apply_in_pieces(input: [u8], piece_size: PieceSize) -> CommandResult {
+  process = start_command("db apply")
+  for piece in input.chunks(piece_size) {
+    process.type_bytes(piece)
+    scenarios.wait(1ms)
+  }
+
+  process.close_input()
+  exit_code = process.wait_for_exit(1m) else panic("apply didn't end")
+  CommandResult { exit_code, stdout: process.stdout(), stderr: process.stderr() }
+}
+
+test "wherever a batch is cut off, just its whole lines are made, or nothing changes" (
+  lines: SentLines,
+  piece_size: PieceSize,
+) with scenarios {
+  set_time_limit(120s)
+  scenarios.run(main, autostart: false, () => {
+    succeed("db init")
+    succeed("db add 1 0 40")
+    before = read_file_bytes("db/pages") else panic("the store has no pages")
+
+    var stories: List<Story> = [helpers.story_at(1, 0, 40)], sent = ""
+    for at, line in lines {
+      line_start = sent.size
+      sent.add(line.send(edit stories))
+      for cut in line_start + 1..sent.size {
+        expect apply_in_pieces(sent.bytes[..cut], piece_size) == cut_off_at(at + 1)
+        expect read_file_bytes("db/pages") == before and read_file_bytes("db/journal") is none
+      }
+
+      expect apply_in_pieces(sent, piece_size) == CommandResult {}
+      ranked = helpers.sort_whole_window(stories, helpers.seconds_window(0, 1), stories.size)
+      listing = ranked.map(story => "{notation.story_line(story)}\n").join("")
+      expect run_command("db top").stdout == listing
+      write_file("db/pages", before)
+    }
   })
 }
 
