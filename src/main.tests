@@ -116,6 +116,25 @@ test "a batch with a bad line names it, and changes nothing" with scenarios {
   })
 }
 
+test "a badly written line is reported before the sender has finished" with scenarios {
+  with_store(() => {
+    process = start_command("db apply")
+    process.type_text("vote 5 many\nvote 5")
+    expect process.wait_for_exit(1m) == 2
+    expect process.stderr().starts_with("stories: line 1: a score or a vote")
+  })
+}
+
+test "a byte-order mark is skipped, but only at the start of a batch" with scenarios {
+  with_store(() => {
+    expect run_command("db apply", input: "\u{feff}vote 5 1\n") == CommandResult {}
+    expect run_command("db apply", input: "\u{feff}\r\n") == CommandResult {}
+    message = notation.Mistake.unknown_form.message
+    expect run_command("db apply", input: "\n\u{feff}vote 4 9\n") == failure(2, "line 2: {message}")
+    expect listed("") == "1 2 3 5 4"
+  })
+}
+
 fn cut_off_at(line_number: Int) -> CommandResult {
   failure(2, "line {line_number}: it has no line ending, so the batch may have been cut off")
 }
