@@ -11,9 +11,6 @@
   take a record outside its folder.
 - Should a format 1 store have all its checksums recorded at its first change? That change would
   rewrite most of the file. Here each is recorded when its page is next written (rule 7).
-- Should a batch be refused if its last line has no line ending? Here it's accepted, so if the
-  sender dies partway through `vote 1 120`, the batch is made with `vote 1 12`. Refusing it would
-  break senders that leave the ending off. A closing line would also catch a cut between lines.
 
 ## Rules that must always hold
 1. No story outranks one held in a page above it.
@@ -26,6 +23,8 @@
 6. Votes that arrive at the same time all count.
 7. A damaged page is reported, and never turned into an answer. That includes one that a lost write
    left out of date, apart from the cases under "Damage that isn't noticed" in README.md.
+8. Wherever a batch is cut off, no line is ever made in part: the batch is refused and nothing
+   changes, or the cut fell between lines and just the whole lines before it are made.
 
 ## Other rules
 - Any publication time in the years 0 to 9999 is accepted, in any order, even one in the future. It's
@@ -34,6 +33,11 @@
 - A vote that would take a score past 64 bits is refused.
 - A window whose start equals its end is empty. One whose start is later is a mistake.
 - Blank lines in a batch are skipped, but count toward the line numbers in messages.
+- A last line with no ending is reported as that, whatever else is wrong with it, and even if it's
+  blank. A badly written line before it is reported first. A change that the store would refuse
+  isn't reported, since the batch is never tried.
+- A byte-order mark at the start of a batch is skipped. With nothing after it, it's a line that has
+  no ending, and not empty input.
 - A query that meets a damaged page prints no stories. Queries that don't need that page still work.
 - A writer that's waiting keeps new queries out, so votes aren't starved.
 - The file of pages never shrinks. Spare pages are reused by later changes. It can't grow past

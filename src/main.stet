@@ -3,6 +3,7 @@
 // Drives the store in the folder DIR. README.md lists the commands and the exit codes.
 import cli
 import io
+import streams
 import system
 import ./audit
 import ./journal
@@ -62,6 +63,8 @@ table Exit    | code: u8 {
 
 data BadLine { line_number: Int, exit: Exit, message: Text }
 
+const byte_order_mark = "\u{feff}"
+
 fn Top.window(self, now: Moment) -> Window {
   span = @last else return Window { from: @from?.moment, before: @before?.moment }
   match @before {
@@ -98,9 +101,8 @@ fn apply(folder: Path, changes: [Change]) {
 
 // Reads all of the input first, so that a slow sender doesn't keep the store locked.
 fn apply_batch(folder: Path) {
-  var changes = List<Change>(), line_numbers = List<Int>(), line_number = 0
-  io.each_stdin_line(line => {
-    line_number += 1
+  var changes = List<Change>(), line_numbers = List<Int>()
+  each_whole_line((line_number, line) => {
     if line.trim().is_empty() { return }
     changes.push(notation.parse_change(line) catch mistake {
       fail BadLine { line_number, exit: :bad_input, message: mistake.message }
@@ -112,6 +114,28 @@ fn apply_batch(folder: Path) {
   apply(folder, changes) catch store.Refused(refused) {
     message = explain(refused.reason)
     fail BadLine { line_number: line_numbers[refused.position], exit: :refused, message }
+  }
+}
+
+// Passes on each line of standard input with its number, and fails at one that has no ending.
+// A pipe ends the same way whether its sender finished or died, so only the ending shows that a
+// line is whole.
+fn each_whole_line<E>(handle: fn(Int, [u8]) fails E) {
+  var lines = streams.LineReader.new(system.no_limit)
+  loop {
+    has_line = lines.next(() => io.read_stdin_chunk()) catch streams.LineTooLong(_) {
+      panic("a line's size has no limit")
+    }
+
+    if not has_line { return }
+    if not lines.line_with_ending().ends_with("\n") {
+      message = "it has no line ending, so the batch may have been cut off"
+      fail BadLine { line_number: lines.number, exit: :bad_input, message }
+    }
+
+    var line = lines.line()
+    if lines.number == 1 { line = line.strip_prefix(byte_order_mark) else line }
+    handle(lines.number, line)
   }
 }
 

@@ -99,7 +99,7 @@ test "a change that can't be made is refused" with scenarios {
 
 test "a batch is made in order" with scenarios {
   with_store(() => {
-    batch = "add 6 2027-03-01T08:50:00Z 0\r\nvote 6 30\n\nscore 1 10\nvote 6 30"
+    batch = "add 6 2027-03-01T08:50:00Z 0\r\nvote 6 30\n\nscore 1 10\nvote 6 30\n"
     expect run_command("db apply", input: batch) == CommandResult {}
     expect run_command("db apply", input: "") == CommandResult {}
     expect listed("") == "2 6 3 1 4 5"
@@ -154,6 +154,21 @@ test "a batch that's cut off in a line is refused, and can be sent again" with s
 
     expect run_command("db apply", input: "vote 1 120\n") == CommandResult {}
     expect run_command("db top").stdout == "1 2027-01-07T08:00:00Z 160\n2 2027-01-07T08:30:00Z 50\n"
+  })
+}
+
+test "a missing line ending is reported whatever else is wrong with its line" with scenarios {
+  with_store(() => {
+    for unfinished in ["vote 5 1", "vote 9 1", "vote 5 many", "\r", "\u{feff}"] {
+      expect run_command("db apply", input: unfinished) == cut_off_at(1)
+    }
+
+    expect run_command("db apply", input: "é".bytes[..1]) == cut_off_at(1)
+    expect run_command("db apply", input: "vote 5 many\nvote 5 1")
+      == failure(2, "line 1: a score or a vote has to be a whole number that fits in 64 bits")
+
+    // The batch is never tried, so it isn't noticed that there's no store.
+    expect run_command("other apply", input: "vote 5 1") == cut_off_at(1)
   })
 }
 

@@ -12,6 +12,15 @@ awk 'BEGIN {
 }'
 "$PROGRAM" db init
 "$PROGRAM" db apply < adds
+
+# A sender that dies one byte short of the end changes nothing.
+cp db/pages before
+code=0
+head -c -1 votes | "$PROGRAM" db apply 2> report || code=$?
+test "$code" = 2
+grep -q '^stories: line 500000: it has no line ending' report
+cmp db/pages before
+
 "$PROGRAM" db apply < votes
 "$PROGRAM" db check > summary
 grep -qx 'stories: 1000000' summary
