@@ -1,16 +1,7 @@
 # Notes
 
 ## Open questions
-- Should a story ever leave the store? SPEC.md speaks only of scores that change, so none does.
-- Should a story carry a title or a link? SPEC.md names only its number, publication time and
-  score, so the aggregator keeps the rest under the story's number.
-- Who wins a tie? SPEC.md says "settled by story number". Here the lower number comes first.
-- Must a lost write of the header always be noticed? Here it sometimes isn't (rule 7), and at worst
-  a store's whole first batch vanishes. A second copy of the header would show it, at the cost of a
-  new format and one more page read in every query. To notice a store that has gone back whole would
-  take a record outside its folder.
-- Should a format 1 store have all its checksums recorded at its first change? That change would
-  rewrite most of the file. Here each is recorded when its page is next written (rule 7).
+None.
 
 ## Rules that must always hold
 1. No story outranks one held in a page above it.
@@ -27,6 +18,8 @@
    changes, or the cut fell between lines and just the whole lines before it are made.
 
 ## Other rules
+- A story has only a number, a publication time and a score, with no title or link. For now, none
+  leaves the store.
 - Any publication time in the years 0 to 9999 is accepted, in any order, even one in the future. It's
   kept to the microsecond, and never changes.
 - Adding a number that's already there is refused, even with the same time and score.
@@ -49,4 +42,5 @@
   right by hand.
 - `init` is refused if the folder has a journal, even with no file of pages.
 - A store in format 1 is read as it is. Its first change makes it format 2, which earlier versions of
-  the program refuse.
+  the program refuse. Each of its pages gets a recorded checksum when it's next written, and no
+  sooner.
