@@ -6,24 +6,33 @@ None.
 ## Rules that must always hold
 1. No story outranks one held in a page above it.
 2. Every answer is what I'd get by sorting the whole window, with ties settled by story number.
+   Every story is either hidden or not. `top` sorts those that aren't, and `top --hidden` the rest.
 3. A kill or a power cut never drops or duplicates a story. A change is made whole or not at all,
    and once it's reported as done, it stays.
-4. No branch stays lopsided, whatever order the stories arrive in, so a query reads few pages, and
-   says how many.
-5. A rebuild never writes over a page that's still in use, and no page is lost.
+4. No branch stays lopsided, whatever order the stories arrive or leave in, so a query reads few
+   pages, however many stories are hidden or removed, and says how many.
+5. A rebuild never writes over a page that's still in use, and no page is lost. The room that removed
+   stories took is used again.
 6. Votes that arrive at the same time all count.
 7. A damaged page is reported, and never turned into an answer. That includes one that a lost write
    left out of date, apart from the cases under "Damage that isn't noticed" in README.md.
 8. Wherever a batch is cut off, no line is ever made in part: the batch is refused and nothing
    changes, or the cut fell between lines and just the whole lines before it are made.
+9. Only `unhide` brings a hidden story back, and only `remove` takes a story out of the store. No
+   vote, rebuild or kill does either.
+10. Hiding and unhiding never change a story's time or score, and neither they nor `remove` alter any
+    other story.
+11. A version of the program from before hiding refuses a store that has a hidden story, with exit 2.
 
 ## Other rules
-- A story has only a number, a publication time and a score, with no title or link. For now, none
-  leaves the store.
+- A story has only a number, a publication time and a score, with no title or link. Nothing records
+  who hid or removed it, or when.
 - Any publication time in the years 0 to 9999 is accepted, in any order, even one in the future. It's
-  kept to the microsecond, and never changes.
+  kept to the microsecond, and only changes if the story is removed and added again.
 - Adding a number that's already there is refused, even with the same time and score.
 - A vote that would take a score past 64 bits is refused.
+- In `check`, `tree pages` includes the pages of hidden stories, and `levels` is the height of the
+  taller tree: that of the hidden stories, or that of the others.
 - A window whose start equals its end is empty. One whose start is later is a mistake.
 - Blank lines in a batch are skipped, but count toward the line numbers in messages.
 - A last line with no ending is reported as that, whatever else is wrong with it, and even if it's
@@ -41,6 +50,8 @@ None.
 - A journal that's beside the wrong file of pages stops every command until one of the two is put
   right by hand.
 - `init` is refused if the folder has a journal, even with no file of pages.
-- A store in format 1 is read as it is. Its first change makes it format 2, which earlier versions of
-  the program refuse. Each of its pages gets a recorded checksum when it's next written, and no
+- A store in format 1 is read as it is. Its first change makes it format 2 or 3, which versions that
+  only know format 1 refuse. Each of its pages gets a recorded checksum when it's next written, and no
   sooner.
+- A store is in format 3 just while it has a hidden story. Once the last one is unhidden or removed,
+  it's in format 2 again, and the version from before hiding can use it.
