@@ -1,5 +1,6 @@
 // A B+ tree from a story's number to its publication time, which is what finds the story in the
 // priority search tree. It doesn't say which page holds the story, so no vote has to change it.
+// Every page but the last of its level is at least half full.
 import ./cache { Cache, Paged }
 import ./node { Capacity, max_stories }
 import ./page { Damaged, PageNumber, Pointer, Words }
@@ -145,6 +146,76 @@ fn Index.insert(edit self, edit pager: Pager, place: Place, entry: Entry, is_las
 
   @pages.save(place.pointer.page, contents)
   split
+}
+
+// The index has to have this number.
+pub fn Index.remove(edit self, edit pager: Pager, number: Number) {
+  var root = @root else panic("a number was found in an empty index")
+  var contents = @check_out_without(edit pager, root, number)
+  while root.level > 0 and contents.entries.size == 1 {
+    @pages.discard(edit pager, root.pointer.page)
+    root = root.child(contents.entries[0])
+    contents = @check_out(edit pager, root)
+  }
+
+  if contents.entries.is_empty() {
+    @pages.discard(edit pager, root.pointer.page)
+    @root = none
+  } else {
+    @pages.save(root.pointer.page, contents)
+    @root = root
+  }
+}
+
+// Takes a number out of a branch, and returns its top page, which may now be sparse or empty. The
+// caller has to save or discard that.
+fn Index.check_out_without(
+  edit self,
+  edit pager: Pager,
+  place: Place,
+  number: Number,
+) -> IndexPage {
+  var contents = @check_out(edit pager, place)
+  at = contents.count_up_to(number) - 1
+  if place.level == 0 {
+    if contents.entries.remove(at).number != number { panic("a number that was found is gone") }
+    return contents
+  }
+
+  child = place.child(contents.entries[at])
+  below = @check_out_without(edit pager, child, number)
+  if below.entries.is_empty() {
+    // Only the last page of a level gets this far, so no later entry has to take over its start.
+    @pages.discard(edit pager, child.pointer.page)
+    contents.entries.remove(at)
+    return contents
+  }
+
+  is_sparse = below.entries.size < @entries_per_page / 2
+  @pages.save(child.pointer.page, below)
+  if is_sparse and contents.entries.size > 1 {
+    @merge(edit pager, place, edit contents.entries, max(at, 1))
+  }
+
+  contents
+}
+
+// Joins the child at this position to the one before it. If they don't fit in one page, each gets
+// half.
+fn Index.merge(edit self, edit pager: Pager, parent: Place, edit children: List<Entry>, at: Int) {
+  (left, right) = (parent.child(children[at - 1]), parent.child(children[at]))
+  var lower = @check_out(edit pager, left), upper = @check_out(edit pager, right)
+  lower.entries.extend(upper.entries)
+  if lower.entries.size > @entries_per_page {
+    upper.entries = lower.entries.split_off(lower.entries.size / 2)
+    children[at].number = upper.entries[0].number
+    @pages.save(right.pointer.page, upper)
+  } else {
+    children.remove(at)
+    @pages.discard(edit pager, right.pointer.page)
+  }
+
+  @pages.save(left.pointer.page, lower)
 }
 
 // Returns the entry that leads to the new page.

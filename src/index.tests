@@ -41,6 +41,60 @@ test "rising numbers fill their pages, and falling ones fill half" {
   expect page_count() == if is_rising { 12 } else { 21 }
 }
 
+fn remove_all(numbers: [Number]) {
+  var (pages, roots) = pager.open("db", :changing)
+  var index = Index.open(edit roots, 3)
+  for number in numbers { index.remove(edit pages, number) }
+  index.flush(edit pages)
+  expect pages.commit(index.roots()) is none
+}
+
+// The index has to have just these numbers, in no more pages and levels than they call for.
+fn expect_only(numbers: [Number]) {
+  var (pages, roots) = pager.open("db", :reading)
+  var index = Index.open(edit roots, 3)
+  (keys, used) = index.contents(edit pages)
+  expect keys == numbers.sorted().map(number => key_for(number))
+  expect (used + pages.spare_pages()).sorted()
+    == List.filled_by(pages.page_count - 1, at => PageNumber(at + 1))
+
+  held = used.map(number => copy (index.pages.peek(number) else panic("every page was read")))
+  if held.first() is some(top) { expect top.level == 0 or top.entries.size > 1 }
+  for _, level in held.group_by(contents => contents.level) {
+    expect level[..level.size - 1].all(contents => contents.entries.size >= 2)  // of 5
+  }
+}
+
+test "numbers come and go in any order, and the pages stay half full" (seed: u32) {
+  var rng = random.new(seed), present = List<Number>()
+  candidates = List.filled_by(150, at => Number(at)) + [Number(Int.max_value())]
+  pager.create("db", Index.new(3).roots())
+  for _ in 0..4 {
+    absent = candidates.filter(number => not present.has(number))
+    var added = rng.sample(absent, rng.below(absent.size + 1))
+    if rng.chance(0.5) { added.sort() } else { rng.shuffle(edit added) }
+    add_all(3, added)
+    present.extend(added)
+
+    rng.shuffle(edit present)
+    remove_all(present.split_off(rng.below(present.size + 1)))
+    expect_only(present)
+    expect find_all(3, candidates) == present.sorted().map(number => key_for(number))
+  }
+}
+
+test "an index can be emptied from either end" {
+  // Three levels hold 125 numbers, so the rest are under a chain of pages with one entry each.
+  var numbers = List.filled_by(each(126, 127), at => Number(at))
+  pager.create("db", Index.new(3).roots())
+  add_all(3, numbers)
+  if each(true, false) { numbers.reverse() }
+  while numbers.pop() is some(number) {
+    remove_all([number])
+    expect_only(numbers)
+  }
+}
+
 // Stores an index whose top page leads to two leaves, for the numbers below 10 and from 10 up.
 fn forge(lower: [Int], upper: [Int]) {
   pager.create("db", Index.new(3).roots())
