@@ -96,6 +96,19 @@ pub fn Tree.rescore(edit self, edit pager: Pager, story: Story, score: Int) {
   }
 }
 
+// The story has to come from `find`.
+pub fn Tree.remove(edit self, edit pager: Pager, story: Story) {
+  claim every item: Item {
+    if succeeds {
+      item.stored_with(@nodes, @root)
+        == item.stored_with(old @nodes, old @root) - item.in_story(story)
+    }
+  }
+
+  root = @root else panic("a story was found in an empty tree")
+  @root = @remove_from(edit pager, root, story)
+}
+
 fn Tree.move(edit self, edit pager: Pager, link: Link, stale: Story, story: Story) -> Link {
   claim if succeeds { result.from == link.from }
   claim every item: Item {
@@ -138,7 +151,7 @@ fn Tree.move(edit self, edit pager: Pager, link: Link, stale: Story, story: Stor
 }
 
 // Takes a story out of a branch. Returns none if that empties the branch.
-fn Tree.remove(edit self, edit pager: Pager, link: Link, story: Story) -> Link? {
+fn Tree.remove_from(edit self, edit pager: Pager, link: Link, story: Story) -> Link? {
   claim if succeeds and result is some(rest) { rest.from == link.from }
   claim every item: Item {
     if succeeds {
@@ -175,7 +188,7 @@ fn Tree.remove_below(edit self, edit pager: Pager, edit node: Node, story: Story
   claim node.stories == old node.stories
 
   at = route_to(node, story)
-  node.relink(at, @remove(edit pager, node.links[at], story))
+  node.relink(at, @remove_from(edit pager, node.links[at], story))
 }
 
 // Fills the gap in a page with the best story below it, whose own gap is filled in the same way.
@@ -199,7 +212,7 @@ fn Tree.refill(edit self, edit pager: Pager, edit node: Node) {
   at = node.best_link() else return
   link = node.links[at]
   node.hold(link.best)
-  node.relink(at, @remove(edit pager, link, link.best))
+  node.relink(at, @remove_from(edit pager, link, link.best))
 }
 
 fn route_to(node: Node, story: Story) -> Int {

@@ -198,3 +198,52 @@ test "a lopsided branch is rebuilt in other pages, and its old ones are left as 
   // The old top page is the first to be released, and now lists the others as spare.
   expect Fs.files["db/pages"][2 * page.size..old_file.size] == old_file[2 * page.size..]
 }
+
+fn remove_all(stories: [Story]) {
+  in_transaction((edit tree, edit pages) => for story in stories { tree.remove(edit pages, story) })
+}
+
+test "the best story below fills a removed one's gap, and an emptied tree can be used again" {
+  start_with_four()
+  remove_all([story_at(2, 2, 80)])
+  expect layout().levels == [[[1, 3, 4]]]
+  remove_all(layout().stories)
+  expect layout() == Layout {}
+  add_all([story_at(2, 0, 0)])
+  expect layout().levels == [[[2]]]
+}
+
+test "the rules hold while stories leave and return" (seed: u32, count: u8) {
+  var rng = random.new(seed)
+  stories = random_stories(edit rng, count)
+  create(3)
+  add_all(stories)
+  var leaving = rng.sample(stories, rng.below(stories.size + 1))
+  rng.shuffle(edit leaving)
+  remove_all(leaving)
+  expect layout().stories == stories.filter(story => not leaving.has(story))
+  add_all(leaving)
+  expect layout().stories == stories
+}
+
+type Departure = oldest | newest | best | weakest | scattered
+
+test "the tree gets shallower, however the stories leave" {
+  var stories = List.filled_by(700, at => story_at(at, at, at * 37 % 101))
+  create(3)
+  add_all(stories)
+  departure = each(Departure.all)
+  stories.sort_by_int(story => match departure {
+    :oldest => story.number
+    :newest => -story.number
+    :best => -story.score
+    :weakest => story.score
+    :scattered => story.number % 70
+  })
+
+  kept = stories.split_off(690)
+  remove_all(stories)
+  found = layout()
+  expect found.stories == kept.sorted_by(story => story.number)
+  expect found.levels.size <= 3
+}
