@@ -22,6 +22,7 @@ type Command =
   | add(number: Number, time: Time, score: Int)  // add a story
   | score(number: Number, score: Int)  // set a story's score
   | vote(number: Number, points: Int)  // add points to a story's score, or take them off
+  | remove(number: Number)  // forget a story
   | apply  // make the changes on standard input, one to a line, or none of them
   | top(Top)  // list the best stories of a window
   | show(number: Number)  // print one story
@@ -85,6 +86,7 @@ fn run(folder: Path, command: Command) {
     }
     :score(number, score) => apply(folder, [:set_score(number, score)])
     :vote(number, points) => apply(folder, [:vote(number, points)])
+    :remove(number) => apply(folder, [:remove(number)])
     :apply => apply_batch(folder)
     :top(top) => print_answer(store.top(folder, top.window(Clock.now()), top.limit))
     :show(number) => print_answer(store.look_up(folder, number))

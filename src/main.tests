@@ -97,6 +97,38 @@ test "a change that can't be made is refused" with scenarios {
   })
 }
 
+test "a removed story is unknown, and its number can be added again" with scenarios {
+  with_store(() => {
+    succeed("db remove 2")
+    expect listed("") == "1 3 4 5"
+    for command in ["show 2", "vote 2 1", "score 2 1", "remove 2"] {
+      expect run_command("db {command}") == failure(1, "there's no story 2")
+    }
+
+    succeed("db add 2 0 1")
+    expect listed("") == "1 3 4 5 2"
+  })
+}
+
+test "a batch can correct a publication time" with scenarios {
+  with_store(() => {
+    batch = "remove 1\nadd 1 2027-03-01T08:55:00Z 500\n"
+    expect run_command("db apply", input: batch) == CommandResult {}
+    expect listed("--last 1h") == "1 4 5" and listed("--before 2027-02-28T00:00:00Z") == ""
+  })
+}
+
+test "a store still works after every story is removed" with scenarios {
+  with_store(() => {
+    for number in 1..=5 { succeed("db remove {number}") }
+    expect listed("") == ""
+    expect run_command("db check").stdout
+      == "stories: 0\nlevels: 0\ntree pages: 0\nindex pages: 0\nspare pages: 3\n"
+    succeed("db add 3 0 0")
+    expect listed("") == "3"
+  })
+}
+
 test "a batch is made in order" with scenarios {
   with_store(() => {
     batch = "add 6 2027-03-01T08:50:00Z 0\r\nvote 6 30\n\nscore 1 10\nvote 6 30\n"

@@ -29,7 +29,7 @@ pub fn story_line(story: Story) -> Text {
 }
 
 pub table Mistake | message: Str {
-  unknown_form    | "expected add NUMBER TIME SCORE, score NUMBER SCORE or vote NUMBER POINTS"
+  unknown_form    | "expected add NUMBER TIME SCORE, score NUMBER SCORE, vote NUMBER POINTS or remove NUMBER"
   bad_number      | "a story's number has to be a whole number from 0 to 2^63 - 1"
   bad_time        | "expected a time such as 2027-01-07T09:00:00Z, or seconds since 1970"
   bad_score       | "a score or a vote has to be a whole number that fits in 64 bits"
@@ -46,6 +46,7 @@ pub fn parse_change(line: [u8]) -> Change {
     })
     ["score", number, score] => :set_score(parse_number(number), parse_score(score))
     ["vote", number, points] => :vote(parse_number(number), parse_score(points))
+    ["remove", number] => :remove(parse_number(number))
     else => fail Mistake.unknown_form
   }
 }

@@ -19,6 +19,7 @@ test "each kind of change is read" {
   expect parse_change("add 7 60 -2") == :add(story_at(7, 60, -2))
   expect parse_change("  score\t7  12 ") == :set_score(7, 12)
   expect parse_change("vote 7 +1") == :vote(7, 1)
+  expect parse_change("remove 7") == :remove(7)
 }
 
 test "each mistake is named" {

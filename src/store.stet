@@ -8,7 +8,7 @@ import ./query
 import ./story { Number, Story, Window }
 import ./tree { Tree }
 
-pub type Change = add(Story) | set_score(Number, Int) | vote(Number, points: Int)
+pub type Change = add(Story) | set_score(Number, Int) | vote(Number, points: Int) | remove(Number)
 
 pub type Reason = already_added(Number) | no_such_story(Number) | score_overflows(Number)
 
@@ -66,14 +66,16 @@ fn Store.make(edit self, change: Change) {
   claim before Tree.rescore(_, _, story, score) {
     any Store.find(_, number) returned some(found) {
       found == story and match change {
-        :add(_) => false
+        :add(_) | :remove(_) => false
         :set_score(named, wanted) => number == named and score == wanted
         :vote(named, points) => number == named and score == found.score + points
       }
     }
   }
 
-  claim if succeeds { Tree.add.calls.size + Tree.rescore.calls.size == 1 }
+  claim if succeeds {
+    Tree.add.calls.size + Tree.rescore.calls.size + Tree.remove.calls.size == 1
+  }
 
   match change {
     :add(story) => {
@@ -92,6 +94,11 @@ fn Store.make(edit self, change: Change) {
       story = @find(number) else fail Reason.no_such_story(number)
       score = story.score.checked_add(points) else fail Reason.score_overflows(number)
       @tree.rescore(edit @pages, story, score)
+    }
+    :remove(number) => {
+      story = @find(number) else fail Reason.no_such_story(number)
+      @index.remove(edit @pages, number)
+      @tree.remove(edit @pages, story)
     }
   }
 }

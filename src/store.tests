@@ -25,6 +25,7 @@ fn after_batch(stories: [Story], changes: [Change]) -> List<Story>? {
         edit story = after[try after.find_where(other => other.number == number)]
         story.score = try story.score.checked_add(points)
       }
+      :remove(number) => after.remove(try after.find_where(story => story.number == number))
     }
   }
 
@@ -92,6 +93,23 @@ test "a refused batch says which change was refused, and why, and changes no byt
   expect apply("db", [:set_score(2, 1)]) fails Refused { position: 0, reason: :no_such_story(2) }
   expect look_up("db", 2) fails Reason.no_such_story(2)
   expect Fs.files == before
+}
+
+test "a store that keeps adding stories and removing its oldest stops growing" {
+  (kept, batch_size) = (60, each(1, 7, 60))
+  create("db", 3)
+  expect apply("db", List.filled_by(kept, at => Change.add(story_at(at, at, at % 10)))) is none
+  var sizes = List<Int>()
+  for oldest in 0..1200 by batch_size {
+    leaving = List.filled_by(batch_size, at => oldest + at)
+    arriving = leaving.map(at => story_at(at + kept, at + kept, at % 10))
+    expect apply("db", arriving.map(story => Change.add(story))) is none
+    expect apply("db", leaving.map(number => Change.remove(number))) is none
+    sizes.push(Fs.files["db/pages"].size)
+  }
+
+  expect check("db").stories == kept
+  expect sizes.last() == sizes[sizes.size / 2]
 }
 
 fn stories_if_created() -> List<Story>? {
