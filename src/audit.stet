@@ -8,20 +8,27 @@ import ./pager { Pager }
 import ./story { Key, Number }
 import ./tree { Tree }
 
-pub data Summary { stories: Int, levels: Int, tree_pages: Int, index_pages: Int, spare_pages: Int }
+// Each figure but the last covers both trees. `levels` is the height of the taller.
+pub data Summary {
+  stories: Int,
+  levels: Int,
+  tree_pages: Int,
+  index_pages: Int,
+  spare_pages: Int,
+  hidden_stories: Int,
+}
 
 // The index and the tree disagree about this story, which only damage can cause.
 pub data Disagreement { number: Number }
 
 type Survey { keys: List<Key> = [], pages: List<PageNumber> = [] }
 
-pub fn check(edit pager: Pager, stories: Tree, edit numbers: Index) -> Summary {
+pub fn check(edit pager: Pager, visible: Tree, hidden: Tree, edit numbers: Index) -> Summary {
   pager.check_size()
-  var survey = Survey {}, levels = 0
-  if stories.root is some(root) {
-    levels = survey.branch(edit pager, stories.capacity, root, none)
-  }
+  var survey = Survey {}
+  levels = max(survey.tree(edit pager, visible), survey.tree(edit pager, hidden))
 
+  // A story that's in both trees has one key too many.
   (indexed, index_pages) = numbers.contents(edit pager)
   survey.keys.sort_by_int(key => key.number)
   compare(survey.keys, indexed)
@@ -34,7 +41,14 @@ pub fn check(edit pager: Pager, stories: Tree, edit numbers: Index) -> Summary {
     tree_pages: survey.pages.size,
     index_pages: index_pages.size,
     spare_pages: spare_pages.size,
+    hidden_stories: hidden.root?.count else 0,
   }
+}
+
+// Returns the tree's height.
+fn Survey.tree(edit self, edit pager: Pager, stories: Tree) -> Int {
+  root = stories.root else return 0
+  @branch(edit pager, stories.capacity, root, none)
 }
 
 // Returns the branch's height. Its stories have to be before `end`, if it has one.

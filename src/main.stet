@@ -153,6 +153,7 @@ fn print_summary(summary: audit.Summary) {
     tree pages: {summary.tree_pages}
     index pages: {summary.index_pages}
     spare pages: {summary.spare_pages}
+    hidden stories: {summary.hidden_stories}
 
     """)
 }

@@ -123,7 +123,7 @@ test "a store still works after every story is removed" with scenarios {
     for number in 1..=5 { succeed("db remove {number}") }
     expect listed("") == ""
     expect run_command("db check").stdout
-      == "stories: 0\nlevels: 0\ntree pages: 0\nindex pages: 0\nspare pages: 3\n"
+      == "stories: 0\nlevels: 0\ntree pages: 0\nindex pages: 0\nspare pages: 3\nhidden stories: 0\n"
     succeed("db add 3 0 0")
     expect listed("") == "3"
   })
@@ -296,7 +296,7 @@ test "a wrong command line exits with 2" with scenarios {
 test "check describes a sound store" with scenarios {
   with_store(() => {
     expect run_command("db check") == CommandResult {
-      stdout: "stories: 5\nlevels: 2\ntree pages: 2\nindex pages: 1\nspare pages: 0\n",
+      stdout: "stories: 5\nlevels: 2\ntree pages: 2\nindex pages: 1\nspare pages: 0\nhidden stories: 0\n",
     }
   })
 }
@@ -316,9 +316,9 @@ test "a damaged page is reported, and no part of an answer is printed" with scen
 test "a damaged journal, or a format from a later version, stops every command" with scenarios {
   command = each("db top", "db show 1", "db vote 1 1", "db check")
   with_store(() => {
-    write_file("db/pages", page.seal(0, :header, [3]))
+    write_file("db/pages", page.seal(0, :header, [4]))
     expect run_command(command)
-      == failure(2, "the store has format 3, which this version can't read")
+      == failure(2, "the store has format 4, which this version can't read")
     write_file("db/journal", "not pages")
     expect run_command(command) == failure(4, "the journal is damaged")
   })

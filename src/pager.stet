@@ -9,8 +9,11 @@ import ./journal { Journal }
 import ./page { Damaged, Kind, PageNumber, Pointer, Words }
 
 // Format 1 is format 2 with no checksums in its pointers. They're filled in as pages are written.
-const format_version = 2
-const oldest_format = 1
+// Format 3 is format 2 with the roots of a second tree, for the hidden stories.
+pub type Format = Int where 1 <= it <= 3
+
+pub const one_tree: Format = 2
+pub const two_trees: Format = 3
 
 const file_name = "pages"
 const max_listed = page.max_words - 2
@@ -30,12 +33,18 @@ pub type Pager {
   released: List<PageNumber> = [],  // These can't be reused until this transaction has committed.
   next_spare_list: Pointer = no_list,  // the first list that hasn't been read
   abandoned_at: Int? = none,  // where the pages that a failed change added start, in bytes
+  pub readonly format: Format = one_tree,  // as of the last commit
   pub readonly page_count: PageNumber = 1,
   pub readonly pages_read: Int = 0,
 }
 
-fn seal_header(page_count: PageNumber, spare_list: Pointer, roots: [Int]) -> List<u8> {
-  var words: List<Int> = [format_version, page_count, spare_list.word()]
+fn seal_header(
+  page_count: PageNumber,
+  spare_list: Pointer,
+  roots: [Int],
+  format: Format = one_tree,
+) -> List<u8> {
+  var words: List<Int> = [format, page_count, spare_list.word()]
   words.extend(roots)
   page.seal(0, :header, words)
 }
@@ -77,7 +86,7 @@ pub fn open(path: Path, access: Access) -> (Pager, Words) {
   var header = pager.read(Pointer { page: 0 }, :header)
   pager.base[0] = header.pointer()
   version = header.next()
-  if not oldest_format <= version <= format_version { fail Refusal.unknown_format(version) }
+  pager.format = Format.of(version) else fail Refusal.unknown_format(version)
   pager.page_count = header.next_page()
   pager.next_spare_list = header.next_pointer()
   if access is :changing {
@@ -202,7 +211,7 @@ pub fn Pager.write(edit self, number: PageNumber, kind: Kind, words: [Int]) -> i
 
 // Makes every write durable, or none of them. If the disk fails once the journal is saved, the
 // change still stands, so that error is returned and not raised.
-pub fn Pager.commit(edit self, roots: [Int]) -> io.Error? {
+pub fn Pager.commit(edit self, roots: [Int], format: Format = one_tree) -> io.Error? {
   claim before journal.finish(_, _, _) { journal.save returned _ }
   claim if succeeds { journal.save returned _ }
   claim before journal.save(_, _) { (old @fresh).is_empty() or io.File.sync returned _ }
@@ -212,7 +221,7 @@ pub fn Pager.commit(edit self, roots: [Int]) -> io.Error? {
 
   // The journal mustn't lead to a page that a power cut could still take away.
   if not @fresh.is_empty() { @file.sync() }
-  @journaled[0] = seal_header(@page_count, @next_spare_list, roots)
+  @journaled[0] = seal_header(@page_count, @next_spare_list, roots, format)
   journal.save(@folder, Journal { base: @base.values(), images: @journaled })
   journal.finish(@folder, @journaled, @file) catch cause { return cause }
   none

@@ -180,7 +180,7 @@ test "a file that's cut short, or from another version, is refused" {
 
   // A writer is refused even if it wouldn't read that page.
   expect open("db", :changing) fails Damaged { page: 2, problem: :cut_short }
-  version = each(0, 3)
+  version = each(0, 4)
   Fs.files["db/pages"] = page.seal(0, :header, [version])
   expect stored_values() fails Refusal.unknown_format(version)
 }

@@ -5,10 +5,16 @@ import ./index { Index }
 import ./node { Capacity }
 import ./pager { Access, Pager }
 import ./query
-import ./story { Number, Story, Window }
+import ./story { Number, Story, Visibility, Window }
 import ./tree { Tree }
 
-pub type Change = add(Story) | set_score(Number, Int) | vote(Number, points: Int) | remove(Number)
+pub type Change =
+  | add(Story)
+  | set_score(Number, Int)
+  | vote(Number, points: Int)
+  | hide(Number)
+  | unhide(Number)
+  | remove(Number)
 
 pub type Reason = already_added(Number) | no_such_story(Number) | score_overflows(Number)
 
@@ -16,15 +22,21 @@ pub type Reason = already_added(Number) | no_such_story(Number) | score_overflow
 pub data Refused { position: Int, reason: Reason }
 
 // `pages_read` counts every page that the query read, including the header.
-pub data Answer { stories: List<Story>, pages_read: Int }
+pub data Answer { stories: List<Story>, visibility: Visibility, pages_read: Int }
 
-type Store { pages: Pager, tree: Tree, index: Index }
+// Hidden stories have a tree of their own, so that no query has to read past those that it doesn't
+// list. Nothing else says which stories are hidden. The index has the numbers of both trees.
+type Store { pages: Pager, visible: Tree, hidden: Tree, index: Index }
+
+data Found { story: Story, visibility: Visibility }
 
 fn open(folder: Path, access: Access) -> Store {
   var (pages, roots) = pager.open(folder, access)
-  stories = Tree.open(edit roots)
-  numbers = Index.open(edit roots, stories.capacity)
-  Store { pages, tree: stories, index: numbers }
+  visible = Tree.open(edit roots)
+  numbers = Index.open(edit roots, visible.capacity)
+  has_hidden = pages.format == pager.two_trees
+  hidden = if has_hidden { Tree.open(edit roots) } else { Tree.new(visible.capacity) }
+  Store { pages, visible, hidden, index: numbers }
 }
 
 pub fn create(folder: Path, capacity: Capacity) {
@@ -47,15 +59,33 @@ pub fn apply(folder: Path, changes: [Change]) -> io.Error? {
     store.make(change) catch Reason(reason) { fail Refused { position, reason } }
   }
 
-  store.tree.flush(edit store.pages)
-  store.index.flush(edit store.pages)
-  store.pages.commit(store.tree.roots() + store.index.roots())
+  store.commit()
+}
+
+fn Store.commit(edit self) -> io.Error? {
+  @visible.flush(edit @pages)
+  @hidden.flush(edit @pages)
+  @index.flush(edit @pages)
+
+  // A version from before hiding can use the store just while nothing is hidden.
+  roots = @visible.roots() + @index.roots()
+  if @hidden.root is none {
+    @pages.commit(roots, pager.one_tree)
+  } else {
+    @pages.commit(roots + @hidden.roots(), pager.two_trees)
+  }
 }
 
 fn Store.make(edit self, change: Change) {
-  // A story is only added if the index lacks its number, and it then goes into both.
+  // A story is only added if the index lacks its number, and it then goes into both. Any other
+  // story that goes into a tree has just left the other.
   claim before Tree.add(_, _, story) {
-    change == :add(story) and any Index.find(_, _, number) returned none { number == story.number }
+    if change is :hide(_) | :unhide(_) {
+      Tree.remove(story: story) returned _
+    } else {
+      change == :add(story)
+        and any Index.find(_, _, number) returned none { number == story.number }
+    }
   }
 
   claim if succeeds and change is :add(story) {
@@ -64,16 +94,16 @@ fn Store.make(edit self, change: Change) {
 
   // A new score goes to the story that was named, and a vote adds to the score that it has now.
   claim before Tree.rescore(_, _, story, score) {
-    any Store.find(_, number) returned some(found) {
-      found == story and match change {
-        :add(_) | :remove(_) => false
+    any Store.find(_, number) returned found {
+      found.story == story and match change {
         :set_score(named, wanted) => number == named and score == wanted
-        :vote(named, points) => number == named and score == found.score + points
+        :vote(named, points) => number == named and score == story.score + points
+        else => false
       }
     }
   }
 
-  claim if succeeds {
+  claim if succeeds and change is not :hide(_) | :unhide(_) {
     Tree.add.calls.size + Tree.rescore.calls.size + Tree.remove.calls.size == 1
   }
 
@@ -84,33 +114,60 @@ fn Store.make(edit self, change: Change) {
       }
 
       @index.add(edit @pages, story.key())
-      @tree.add(edit @pages, story)
+      @visible.add(edit @pages, story)
     }
     :set_score(number, score) => {
-      story = @find(number) else fail Reason.no_such_story(number)
-      @tree.rescore(edit @pages, story, score)
+      found = @find(number)
+      @rescore(found, score)
     }
     :vote(number, points) => {
-      story = @find(number) else fail Reason.no_such_story(number)
-      score = story.score.checked_add(points) else fail Reason.score_overflows(number)
-      @tree.rescore(edit @pages, story, score)
+      found = @find(number)
+      score = found.story.score.checked_add(points) else fail Reason.score_overflows(number)
+      @rescore(found, score)
+    }
+    :hide(number) => {
+      found = @find(number)
+      if found.visibility is :visible {
+        @visible.remove(edit @pages, found.story)
+        @hidden.add(edit @pages, found.story)
+      }
+    }
+    :unhide(number) => {
+      found = @find(number)
+      if found.visibility is :hidden {
+        @hidden.remove(edit @pages, found.story)
+        @visible.add(edit @pages, found.story)
+      }
     }
     :remove(number) => {
-      story = @find(number) else fail Reason.no_such_story(number)
+      found = @find(number)
       @index.remove(edit @pages, number)
-      @tree.remove(edit @pages, story)
+      match found.visibility {
+        :visible => @visible.remove(edit @pages, found.story)
+        :hidden => @hidden.remove(edit @pages, found.story)
+      }
     }
   }
 }
 
-fn Store.find(edit self, number: Number) -> Story? {
-  claim if succeeds and result is some(story) { story.number == number }
-
-  key = try @index.find(edit @pages, number)
-  @tree.find(edit @pages, key) else fail Disagreement { number }
+fn Store.rescore(edit self, found: Found, score: Int) {
+  match found.visibility {
+    :visible => @visible.rescore(edit @pages, found.story, score)
+    :hidden => @hidden.rescore(edit @pages, found.story, score)
+  }
 }
 
-pub fn top(folder: Path, window: Window, limit: Size) -> Answer {
+// The visible tree comes first, so that hidden stories cost the others no reads.
+fn Store.find(edit self, number: Number) -> Found {
+  claim if succeeds { result.story.number == number }
+
+  key = @index.find(edit @pages, number) else fail Reason.no_such_story(number)
+  if @visible.find(edit @pages, key) is some(story) { return Found { story, visibility: :visible } }
+  story = @hidden.find(edit @pages, key) else fail Disagreement { number }
+  Found { story, visibility: :hidden }
+}
+
+pub fn top(folder: Path, window: Window, limit: Size, visibility: Visibility = :visible) -> Answer {
   claim io.File.write_at never called and io.Folder.save never called
   claim if succeeds {
     any query.top(_, _, asked, most) returned stories {
@@ -119,17 +176,22 @@ pub fn top(folder: Path, window: Window, limit: Size) -> Answer {
   }
 
   var store = open(folder, :reading)
-  stories = query.top(edit store.pages, store.tree.root, window, limit)
-  Answer { stories, pages_read: store.pages.pages_read }
+  root = if visibility is :hidden { store.hidden.root } else { store.visible.root }
+  stories = query.top(edit store.pages, root, window, limit)
+  Answer { stories, visibility, pages_read: store.pages.pages_read }
 }
 
 pub fn look_up(folder: Path, number: Number) -> Answer {
   var store = open(folder, :reading)
-  story = store.find(number) else fail Reason.no_such_story(number)
-  Answer { stories: [story], pages_read: store.pages.pages_read }
+  found = store.find(number)
+  Answer {
+    stories: [found.story],
+    visibility: found.visibility,
+    pages_read: store.pages.pages_read,
+  }
 }
 
 pub fn check(folder: Path) -> Summary {
   var store = open(folder, :reading)
-  audit.check(edit store.pages, store.tree, edit store.index)
+  audit.check(edit store.pages, store.visible, store.hidden, edit store.index)
 }

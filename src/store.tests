@@ -9,30 +9,57 @@ with Fs, Disk, FileInfo, FileControl = FakeDisk.new()
 
 fn everything() -> List<Story> { top("db", Window {}, 1 << 50).stories }
 
-// The model of a batch, on a plain list. Returns none if it has to be refused.
-fn after_batch(stories: [Story], changes: [Change]) -> List<Story>? {
-  var after = copy stories
+// The model of a store: a plain list, and the numbers of those that are hidden.
+data Model { stories: List<Story> = [], hidden: Set<Number> = Set() }
+
+fn Model.position(self, number: Number) -> Int? {
+  @stories.find_where(story => story.number == number)
+}
+
+fn Model.visibility(self, story: Story) -> Visibility {
+  if @hidden.has(story.number) { :hidden } else { :visible }
+}
+
+// Returns none if the batch has to be refused.
+fn after_batch(model: Model, changes: [Change]) -> Model? {
+  var after = copy model
   for change in changes {
     match change {
       :add(story) => {
-        if after.any(other => other.number == story.number) { return none }
-        after.push(story)
+        if after.position(story.number) is not none { return none }
+        after.stories.push(story)
       }
-      :set_score(number, score) => {
-        after[try after.find_where(story => story.number == number)].score = score
-      }
+      :set_score(number, score) => after.stories[try after.position(number)].score = score
       :vote(number, points) => {
-        edit story = after[try after.find_where(other => other.number == number)]
+        edit story = after.stories[try after.position(number)]
         story.score = try story.score.checked_add(points)
       }
-      :remove(number) => after.remove(try after.find_where(story => story.number == number))
+      :hide(number) => {
+        _ = try after.position(number)
+        after.hidden.add(number)
+      }
+      :unhide(number) => {
+        _ = try after.position(number)
+        _ = after.hidden.swap_remove(number)
+      }
+      :remove(number) => {
+        after.stories.remove(try after.position(number))
+        _ = after.hidden.swap_remove(number)
+      }
     }
   }
 
   after
 }
 
-fn expect_like_the_model(edit model: List<Story>, changes: [Change]) {
+fn expect_same_tops(model: Model, window: Window, limit: Size) {
+  for visibility in Visibility.all {
+    stories = model.stories.filter(story => model.visibility(story) == visibility)
+    expect top("db", window, limit, visibility).stories == sort_whole_window(stories, window, limit)
+  }
+}
+
+fn expect_like_the_model(edit model: Model, changes: [Change]) {
   match after_batch(model, changes) {
     some(after) => {
       expect apply("db", changes) is none
@@ -41,21 +68,59 @@ fn expect_like_the_model(edit model: List<Story>, changes: [Change]) {
     none => expect apply("db", changes) fails Refused { .. }
   }
 
-  expect everything() == sort_whole_window(model, Window {}, model.size)
-  expect check("db").stories == model.size
+  expect_same_tops(model, Window {}, 1 << 50)
+  summary = check("db")
+  expect summary.stories == model.stories.size and summary.hidden_stories == model.hidden.size
+  expect 1 + summary.tree_pages + summary.index_pages + summary.spare_pages
+    == Fs.files["db/pages"].size / page.size
 }
 
 test "any changes, however extreme, do what they do to a plain list" (changes: List<Change>) {
   create("db", 3)
-  var model = List<Story>()
+  var model = Model {}
   for change in changes { expect_like_the_model(edit model, [change]) }
 }
 
-test "a long run of stories and votes answers as a plain list does" (seed: u32) {
-  var rng = random.new(seed), model = List<Story>()
+// Returns a change that the model allows. There are few numbers, so each goes through a lot.
+fn allowed_change(edit rng: random.Rng, model: Model) -> Change {
+  number = rng.below(70)
+  if model.position(number) is none { return :add(story_at(number, rng.below(20), rng.below(5))) }
+  match rng.below(7) {
+    0 => :vote(number, rng.between(-2, 3))
+    1 => :set_score(number, rng.between(-20, 20))
+    2 => :remove(number)
+    3 | 4 => :hide(number)
+    else => :unhide(number)
+  }
+}
+
+test "a long run of votes and moderation answers as a plain list does" (seed: u32) {
+  var rng = random.new(seed), model = Model {}
   create("db", rng.between(3, 6))
   for _ in 0..12 {
-    var changes = List<Change>(), count = model.size
+    var changes = List<Change>(), planned = copy model
+    for _ in 0..rng.between(1, 60) {
+      change = allowed_change(edit rng, planned)
+      planned = after_batch(planned, [change]) else panic("the change is allowed")
+      changes.push(change)
+    }
+
+    if rng.chance(0.1) { changes.push(:hide(70)) }
+    expect_like_the_model(edit model, changes)
+    from = rng.below(20)
+    expect_same_tops(model, seconds_window(from, from + rng.below(15)), 7)
+    for story in rng.sample(model.stories, min(model.stories.size, 3)) {
+      shown = look_up("db", story.number)
+      expect shown.stories == [story] and shown.visibility == model.visibility(story)
+    }
+  }
+}
+
+test "a long run of stories and votes answers as a plain list does" (seed: u32) {
+  var rng = random.new(seed), model = Model {}
+  create("db", rng.between(3, 6))
+  for _ in 0..12 {
+    var changes = List<Change>(), count = model.stories.size
     for _ in 0..rng.between(1, 60) {
       if count == 0 or rng.chance(0.4) {
         changes.push(:add(story_at(count, count / 4 - rng.below(9), rng.below(5))))
@@ -71,8 +136,10 @@ test "a long run of stories and votes answers as a plain list does" (seed: u32) 
     expect_like_the_model(edit model, changes)
     from = rng.below(count / 4 + 1)
     window = seconds_window(from, from + rng.below(15))
-    expect top("db", window, 7).stories == sort_whole_window(model, window, 7)
-    if rng.choice(model) is some(story) { expect look_up("db", story.number).stories == [story] }
+    expect_same_tops(model, window, 7)
+    if rng.choice(model.stories) is some(story) {
+      expect look_up("db", story.number).stories == [story]
+    }
   }
 }
 
@@ -155,7 +222,7 @@ fn Version.file(self) -> List<u8> { @images.flat_map(image => image) }
 // each of them left it.
 fn history(edit rng: random.Rng) -> List<Version> {
   create("db", 3)
-  var model = List<Story>(), versions = List<Version>()
+  var model = Model {}, versions = List<Version>()
   for round in 0..5 {
     var changes = List.filled_by(if round < 4 { 6 } else { 0 }, at => {
       Change.add(story_at(4 * at + round, 6 * round + at, rng.below(9)))
@@ -168,10 +235,10 @@ fn history(edit rng: random.Rng) -> List<Version> {
     FileControl.remove_in.answer_next(:failed(:other))
     expect apply("db", changes) is not none
     journal = Fs.files.swap_remove("db/journal") else panic("the journal was removed")
-    expect everything() == sort_whole_window(model, Window {}, model.size)
-    expect check("db").stories == model.size
+    expect_same_tops(model, Window {}, 1 << 50)
+    expect check("db").stories == model.stories.size
     images = Fs.files["db/pages"].chunks(page.size).map(image => copy image)
-    versions.push(Version { stories: model, images, journal })
+    versions.push(Version { stories: model.stories, images, journal })
   }
 
   versions
@@ -310,8 +377,28 @@ fn write_format_1() {
 
 test "a store in format 1 can still be read and changed" {
   write_format_1()
-  var model = List.filled_by(4, at => story_at(at, at, -at))
-  expect everything() == model and check("db").stories == 4
+  var model = Model { stories: List.filled_by(4, at => story_at(at, at, -at)) }
+  expect everything() == model.stories and check("db").stories == 4
   expect_like_the_model(edit model, [:vote(3, 9)])
   expect_like_the_model(edit model, List.filled_by(20, at => Change.add(story_at(at + 4, at, at))))
+}
+
+fn stored_format() -> Int? { Fs.files["db/pages"].le_i64(16) }
+
+// The version from before hiding refuses any format above 2.
+test "a store is in format 3 just while it has a hidden story" {
+  write_format_1()
+  var model = Model { stories: List.filled_by(4, at => story_at(at, at, -at)) }
+  if each(true, false) {
+    expect_like_the_model(edit model, [:remove(2), :hide(0), :unhide(0)])
+    expect stored_format() == 2
+  }
+
+  for change in [Change.hide(0), :hide(3), :vote(1, 1), :unhide(3)] {
+    expect_like_the_model(edit model, [change])
+    expect stored_format() == 3
+  }
+
+  expect_like_the_model(edit model, [each(Change.unhide(0), Change.remove(0))])
+  expect stored_format() == 2
 }

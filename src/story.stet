@@ -4,6 +4,9 @@ pub type Number = Int where it >= 0
 
 pub data Story { number: Number, published: Moment, score: Int }
 
+// Whether a moderator has taken a story off the front page.
+pub type Visibility = visible | hidden
+
 // Returns whether this story comes before the other on a front page.
 pub fn Story.outranks(self, other: Story) -> Bool {
   claim if @score != other.score { result == (@score > other.score) }
