@@ -12,7 +12,7 @@ import ./notation { Time }
 import ./page
 import ./pager
 import ./store { Answer, Change }
-import ./story { Number, Story, Window }
+import ./story { Number, Story, Visibility, Window }
 
 // Keeps stories in a folder, and lists the highest-scoring ones from any span of time.
 data Options { folder: cli.File, command: Command }
@@ -22,7 +22,9 @@ type Command =
   | add(number: Number, time: Time, score: Int)  // add a story
   | score(number: Number, score: Int)  // set a story's score
   | vote(number: Number, points: Int)  // add points to a story's score, or take them off
-  | remove(number: Number)  // forget a story
+  | hide(number: Number)  // take a story off the front page
+  | unhide(number: Number)  // bring a hidden story back
+  | remove(number: Number)  // forget a story, hidden or not
   | apply  // make the changes on standard input, one to a line, or none of them
   | top(Top)  // list the best stories of a window
   | show(number: Number)  // print one story
@@ -39,6 +41,7 @@ data Top {
   last: Span?,       // the length of the window, such as 1h or 7d, up to now or --before
   from: Time?,       // the start of the window, which is included
   before: Time?,     // the end of the window, which is left out
+  hidden: Bool,      // list the hidden stories, and no others
 }
   where last is none or from is none, "--last can't be used with --from",
     not (from is some(start) and before is some(end) and end.moment < start.moment),
@@ -74,6 +77,10 @@ fn Top.window(self, now: Moment) -> Window {
   }
 }
 
+fn Top.visibility(self) -> Visibility {
+  if @hidden { :hidden } else { :visible }
+}
+
 fn run(folder: Path, command: Command) {
   // Another store may take the folder's name at any time, so the name is only looked up once.
   // `open_or_create` counts as a call of `open_to_edit`.
@@ -86,9 +93,12 @@ fn run(folder: Path, command: Command) {
     }
     :score(number, score) => apply(folder, [:set_score(number, score)])
     :vote(number, points) => apply(folder, [:vote(number, points)])
+    :hide(number) => apply(folder, [:hide(number)])
+    :unhide(number) => apply(folder, [:unhide(number)])
     :remove(number) => apply(folder, [:remove(number)])
     :apply => apply_batch(folder)
-    :top(top) => print_answer(store.top(folder, top.window(Clock.now()), top.limit))
+    :top(top) =>
+      print_answer(store.top(folder, top.window(Clock.now()), top.limit, top.visibility()))
     :show(number) => print_answer(store.look_up(folder, number))
     :check => print_summary(store.check(folder))
   }
@@ -142,7 +152,10 @@ fn each_whole_line<E>(handle: fn(Int, [u8]) fails E) {
 }
 
 fn print_answer(answer: Answer) {
-  io.with_stdout(add => for story in answer.stories { add("{notation.story_line(story)}\n") })
+  io.with_stdout(add => {
+    for story in answer.stories { add("{notation.story_line(story, answer.visibility)}\n") }
+  })
+
   io.print_error("pages read: {answer.pages_read}")
 }
 

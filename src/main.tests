@@ -60,7 +60,7 @@ test "a window is the last hour, day or any other span" with scenarios {
 
 test "the last hour includes this instant, and the one an hour ago" {
   now = Moment.from_seconds(5000)
-  window = Top { last: 1h, from: none, before: none }.window(now)
+  window = Top { last: 1h, from: none, before: none, hidden: false }.window(now)
   expect window.has(now) and window.has(now - 1h)
   expect not window.has(now + 1us) and not window.has(now - 1h - 1us)
 }
@@ -97,16 +97,94 @@ test "a change that can't be made is refused" with scenarios {
   })
 }
 
-test "a removed story is unknown, and its number can be added again" with scenarios {
+test "a hidden story takes votes, and comes back where its present score puts it" with scenarios {
   with_store(() => {
+    for command in ["hide 1", "hide 1", "hide 4", "unhide 2", "vote 1 -450", "score 4 999"] {
+      succeed("db {command}")
+    }
+
+    expect run_command("db add 1 0 0") == failure(1, "story 1 has already been added")
+    expect listed("") == "2 3 5" and listed("-n 2") == "2 3"
+    expect listed("--hidden -n 1") == "4" and listed("--hidden --last 1h") == "4"
+    expect run_command("db top --hidden") == CommandResult {
+      stdout: "4 2027-03-01T08:30:00Z 999 hidden\n1 2027-02-20T12:00:00Z 50 hidden\n",
+      stderr: "pages read: 2\n",
+    }
+
+    expect run_command("db check").stdout
+      == "stories: 5\nlevels: 1\ntree pages: 2\nindex pages: 1\nspare pages: 1\nhidden stories: 2\n"
+
+    succeed("db unhide 1")
+    expect listed("") == "2 1 3 5" and listed("--hidden") == "4"
+    expect run_command("db show 1").stdout == "1 2027-02-20T12:00:00Z 50\n"
+  })
+}
+
+test "batches hide, bring back and remove stories, whole or not at all" with scenarios {
+  scenarios.run(main, autostart: false, () => {
+    succeed("db init")
+    first = """
+      add 1 2027-01-07T08:00:00Z 40
+      add 2 2027-01-07T08:10:00Z 90
+      add 3 2027-01-07T08:20:00Z 50
+      add 4 2027-01-07T08:30:00Z 70
+      add 5 2027-01-07T08:40:00Z 10
+      add 6 2027-01-07T08:50:00Z 5
+      hide 2
+      hide 2
+      hide 4
+      hide 6
+      vote 2 -40
+      score 6 99
+      unhide 1
+
+      """
+    expect run_command("db apply", input: first) == CommandResult {}
+    expect run_command("db apply", input: "remove 3\nunhide 4\nadd 2 2027-01-07T09:00:00Z 1\n")
+      == failure(1, "line 3: story 2 has already been added")
+    expect run_command("db top -n 2").stdout
+      == "3 2027-01-07T08:20:00Z 50\n1 2027-01-07T08:00:00Z 40\n"
+    window = "--from 2027-01-07T08:10:00Z --before 2027-01-07T08:50:00Z"
+    expect run_command("db top --hidden {window}").stdout
+      == "4 2027-01-07T08:30:00Z 70 hidden\n2 2027-01-07T08:10:00Z 50 hidden\n"
+    expect run_command("db show 6").stdout == "6 2027-01-07T08:50:00Z 99 hidden\n"
+
+    last = "unhide 2\nremove 4\nadd 4 2027-01-07T07:00:00Z 45\nremove 5\n"
+    expect run_command("db apply", input: last) == CommandResult {}
+    expect run_command("db top").stdout == """
+      2 2027-01-07T08:10:00Z 50
+      3 2027-01-07T08:20:00Z 50
+      4 2027-01-07T07:00:00Z 45
+      1 2027-01-07T08:00:00Z 40
+
+      """
+  })
+}
+
+test "the help, and the message for a line of unknown form, name every change" with scenarios {
+  with_store(() => {
+    help = run_command("--help").stdout
+    message = run_command("db apply", input: "delete 1\n").stderr
+    for name in ["add", "score", "vote", "hide", "unhide", "remove"] {
+      expect help.contains(" {name} ") and message.contains(" {name} NUMBER")
+    }
+
+    expect run_command("db top --help").stdout.contains("--hidden")
+  })
+}
+
+test "a removed story is unknown, and its number can be added again" with scenarios {
+  is_hidden = each(false, true)
+  with_store(() => {
+    if is_hidden { succeed("db hide 2") }
     succeed("db remove 2")
     expect listed("") == "1 3 4 5"
-    for command in ["show 2", "vote 2 1", "score 2 1", "remove 2"] {
+    for command in ["show 2", "vote 2 1", "score 2 1", "hide 2", "unhide 2", "remove 2"] {
       expect run_command("db {command}") == failure(1, "there's no story 2")
     }
 
     succeed("db add 2 0 1")
-    expect listed("") == "1 3 4 5 2"
+    expect listed("") == "1 3 4 5 2" and listed("--hidden") == ""
   })
 }
 
@@ -268,7 +346,7 @@ test "wherever a batch is cut off, just its whole lines are made, or nothing cha
 
       expect apply_in_pieces(sent, piece_size) == CommandResult {}
       ranked = helpers.sort_whole_window(stories, helpers.seconds_window(0, 1), stories.size)
-      listing = ranked.map(story => "{notation.story_line(story)}\n").join("")
+      listing = ranked.map(story => "{notation.story_line(story, :visible)}\n").join("")
       expect run_command("db top").stdout == listing
       write_file("db/pages", before)
     }

@@ -1,7 +1,7 @@
 // How times, stories and changes are written.
 import time
 import ./store { Change }
-import ./story { Number, Story }
+import ./story { Number, Story, Visibility }
 
 // An RFC 3339 timestamp, or a count of seconds since 1970.
 pub data Time { moment: Moment }
@@ -24,12 +24,13 @@ pub Time is FromText {
   }
 }
 
-pub fn story_line(story: Story) -> Text {
-  "{story.number} {Time { moment: story.published }} {story.score}"
+pub fn story_line(story: Story, visibility: Visibility) -> Text {
+  mark = if visibility is :hidden { " hidden" } else { "" }
+  "{story.number} {Time { moment: story.published }} {story.score}{mark}"
 }
 
 pub table Mistake | message: Str {
-  unknown_form    | "expected add NUMBER TIME SCORE, score NUMBER SCORE, vote NUMBER POINTS or remove NUMBER"
+  unknown_form    | "expected add NUMBER TIME SCORE, score NUMBER SCORE, vote NUMBER POINTS, hide NUMBER, unhide NUMBER or remove NUMBER"
   bad_number      | "a story's number has to be a whole number from 0 to 2^63 - 1"
   bad_time        | "expected a time such as 2027-01-07T09:00:00Z, or seconds since 1970"
   bad_score       | "a score or a vote has to be a whole number that fits in 64 bits"
@@ -46,6 +47,8 @@ pub fn parse_change(line: [u8]) -> Change {
     })
     ["score", number, score] => :set_score(parse_number(number), parse_score(score))
     ["vote", number, points] => :vote(parse_number(number), parse_score(points))
+    ["hide", number] => :hide(parse_number(number))
+    ["unhide", number] => :unhide(parse_number(number))
     ["remove", number] => :remove(parse_number(number))
     else => fail Mistake.unknown_form
   }

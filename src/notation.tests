@@ -19,18 +19,22 @@ test "each kind of change is read" {
   expect parse_change("add 7 60 -2") == :add(story_at(7, 60, -2))
   expect parse_change("  score\t7  12 ") == :set_score(7, 12)
   expect parse_change("vote 7 +1") == :vote(7, 1)
+  expect parse_change("hide 7") == :hide(7)
+  expect parse_change("unhide 7") == :unhide(7)
   expect parse_change("remove 7") == :remove(7)
 }
 
 test "each mistake is named" {
   expect parse_change(each("", "vote 7", "vote 7 1 1", "top")) fails Mistake.unknown_form
+  expect parse_change(each("hide", "unhide 7 1", "remove 7 8")) fails Mistake.unknown_form
   expect parse_change([0xff]) fails Mistake.unknown_form
   expect parse_change(each("vote -1 1", "vote 9223372036854775808 1")) fails Mistake.bad_number
+  expect parse_change(each("hide -1", "unhide x", "remove 1.5")) fails Mistake.bad_number
   expect parse_change("add 7 noon 1") fails Mistake.bad_time
   expect parse_change(each("vote 7 1.5", "score 7 9223372036854775808")) fails Mistake.bad_score
 }
 
 test "a story that's printed can be added again" (number: Number, micros: i32, score: Int) {
   story = Story { number, published: Moment.epoch() + 1001us * micros, score }
-  expect parse_change("add {story_line(story)}") == :add(story)
+  expect parse_change("add {story_line(story, :visible)}") == :add(story)
 }
