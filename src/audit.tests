@@ -11,6 +11,7 @@ const header = 0
 const index_page = 1
 const top_page = 2
 const leaf_page = 3
+const hidden_page = 4
 
 // The top page holds stories 1 to 3, and a leaf holds 4 and 5.
 fn start() {
@@ -32,6 +33,7 @@ fn forge(number: PageNumber, kind: page.Kind, position: Int, value: Int) {
   if number == leaf_page { forge(top_page, :stories, 11, pointer) }
   if number == top_page { forge(header, :header, 5, pointer) }
   if number == index_page { forge(header, :header, 12, pointer) }
+  if number == hidden_page { forge(header, :header, 16, pointer) }
 }
 
 test "a story that outranks one above it is found" {
@@ -83,6 +85,31 @@ test "a duplicated story is found" {
   start()
   forge(leaf_page, :stories, 5, 2)  // story 5's number
   expect store.check("db") fails Disagreement { number: 2 }
+}
+
+// Hides story 5, in a page of its own.
+fn start_with_one_hidden() {
+  start()
+  expect store.apply("db", [:hide(5)]) is none
+  expect store.check("db").tree_pages == 3
+}
+
+test "a story that's both hidden and not is found" {
+  start_with_one_hidden()
+  for at, word in [5, 5_000_000, 86] { forge(leaf_page, :stories, 5 + at, word) }
+  forge(leaf_page, :stories, 0, 2)  // how many stories are in the leaf
+  forge(top_page, :stories, 14, 2)  // and in its branch
+  forge(header, :header, 8, 5)      // and in the whole tree
+  expect store.check("db") fails Disagreement { number: 5 }
+}
+
+test "a wrong page of hidden stories is found, and queries for the others still work" {
+  start_with_one_hidden()
+  forge(hidden_page, :stories, 4, 100)  // story 5's score
+  expect store.check("db") fails Damaged { page: hidden_page, problem: :mismatched }
+  expect store.top("db", Window {}, 5, :hidden) fails Damaged { page: hidden_page, .. }
+  expect store.top("db", Window {}, 5).stories.size == 4
+  expect store.look_up("db", 4) succeeds
 }
 
 test "a dropped story is found" {

@@ -55,6 +55,10 @@ pub fn apply(folder: Path, changes: [Change]) -> io.Error? {
   claim before Pager.commit(_, _) { Tree.flush returned _ and Index.flush returned _ }
 
   var store = open(folder, :changing)
+
+  // An out-of-date header may only show in this tree, which most changes have no other need to
+  // read.
+  store.hidden.check_top_page(edit store.pages)
   for position, change in changes {
     store.make(change) catch Reason(reason) { fail Refused { position, reason } }
   }

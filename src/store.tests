@@ -55,7 +55,8 @@ fn after_batch(model: Model, changes: [Change]) -> Model? {
 fn expect_same_tops(model: Model, window: Window, limit: Size) {
   for visibility in Visibility.all {
     stories = model.stories.filter(story => model.visibility(story) == visibility)
-    expect top("db", window, limit, visibility).stories == sort_whole_window(stories, window, limit)
+    answer = top("db", window, limit, visibility)
+    expect answer.stories == sort_whole_window(stories, window, limit)
   }
 }
 
@@ -292,6 +293,36 @@ test "a change that finds the header out of date doesn't cut off the newer pages
   size = Fs.files["db/pages"].size
   expect apply("db", [:vote(0, 1)]) fails Damaged { .. }
   expect Fs.files["db/pages"].size == size
+}
+
+test "a change finds the header out of date, even if only hidden stories have changed since" {
+  create("db", 3)
+  adds = List.filled_by(7, at => Change.add(story_at(at, at, 0)))
+  expect apply("db", adds + List.filled_by(6, at => Change.hide(at + 1))) is none
+  stale = copy Fs.files["db/pages"][..page.size]
+  expect apply("db", [:vote(6, 1)]) is none
+  Fs.files["db/pages"][..page.size].copy_from(stale)
+  before = copy Fs.files
+  expect apply("db", [:vote(0, 1)]) fails Damaged { problem: :out_of_date, .. }
+  expect Fs.files == before
+}
+
+test "whichever page's write is lost, no hidden or removed story comes back" (seed: u32) {
+  var rng = random.new(seed), model = Model {}
+  create("db", 3)
+  adds = List.filled_by(20, at => Change.add(story_at(at, at, rng.below(9))))
+  expect_like_the_model(edit model, adds + List.filled_by(10, at => Change.hide(2 * at)))
+  earlier = copy Fs.files["db/pages"]
+  changes: List<Change> = [:hide(rng.below(20)), :unhide(rng.below(20)), :remove(rng.below(20))]
+  expect_like_the_model(edit model, changes)
+  latest = copy Fs.files["db/pages"]
+  for start in page.size..earlier.size by page.size {
+    Fs.files["db/pages"] = latest
+    Fs.files["db/pages"][start..start + page.size].copy_from(earlier[start..start + page.size])
+    expect_same_tops(model, Window {}, 20) catch Damaged(_) {
+      expect check("db") fails Damaged { .. }
+    }
+  }
 }
 
 fn ends_in_a_spare_page() -> Bool {

@@ -33,6 +33,11 @@ pub fn Tree.roots(self) -> List<Int> {
   roots
 }
 
+// Fails if the top page isn't the one that the header recorded. The tree mustn't have changed yet.
+pub fn Tree.check_top_page(self, edit pager: Pager) {
+  if @root is some(root) { _ = pager.read(root.pointer(), :stories) }
+}
+
 pub fn Tree.flush(edit self, edit pager: Pager) {
   root = @root else return
   @check_stretches(root, none)
