@@ -512,6 +512,26 @@ test "whatever fails in a batch that rebuilds the tree, it's made whole or not a
   with_deep_store(() => check_all_or_nothing("db apply", input: batch, reads: whole_state))
 }
 
+const with_hidden: List<Text> = whole_state + ["db top --hidden -n 100"]
+
+test "whatever fails as the first story is hidden, it's in just one tree" with scenarios {
+  with_deep_store(() => check_all_or_nothing("db hide 1", reads: with_hidden))
+}
+
+test "whatever fails in a change to a hidden story, it's made whole or not at all" with scenarios {
+  command = each("db unhide 1", "db remove 1", "db vote 1 5")
+  with_deep_store(() => {
+    succeed("db hide 1")
+    check_all_or_nothing(command, reads: with_hidden)
+  })
+}
+
+test "whatever fails in a batch that rebuilds the hidden tree and merges the index, it's whole"
+    with scenarios {
+  batch = List.filled_by(9, at => "hide {at + 1}\nremove {at + 10}\n").join("")
+  with_deep_store(() => check_all_or_nothing("db apply", input: batch, reads: with_hidden))
+}
+
 test "whatever fails during init, there's an empty store or none" with scenarios {
   scenarios.run(main, autostart: false, () => check_all_or_nothing("db init", reads: whole_state))
 }
@@ -531,6 +551,12 @@ test "two commands at once act as if one ran after the other" (
 ) with scenarios {
   set_time_limit(120s)
   with_deep_store(() => check_concurrent(first.arguments, second.arguments, reads: whole_state))
+}
+
+test "a moderator and someone else at the same story act as if they took turns" with scenarios {
+  set_time_limit(120s)
+  other = each("db hide 1", "db unhide 1", "db remove 1", "db vote 1 5", "db top --hidden")
+  with_store(() => check_concurrent("db hide 1", other, reads: with_hidden))
 }
 
 test "only one of two inits at once succeeds" with scenarios {
