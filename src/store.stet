@@ -52,7 +52,9 @@ pub fn apply(folder: Path, changes: [Change]) -> io.Error? {
   claim before Store.make(_, change) { changes.get(Store.make.calls.size) == change }
   claim before Tree.flush(_, _) { Store.make.calls.size == changes.size }
   claim before Index.flush(_, _) { Store.make.calls.size == changes.size }
-  claim before Pager.commit(_, _) { Tree.flush returned _ and Index.flush returned _ }
+  claim before Pager.commit(_, _) {
+    Tree.flush.calls.size == 2 and Tree.flush never failed and Index.flush returned _
+  }
 
   var store = open(folder, :changing)
 
@@ -111,6 +113,55 @@ fn Store.make(edit self, change: Change) {
     Tree.add.calls.size + Tree.rescore.calls.size + Tree.remove.calls.size == 1
   }
 
+  // Each tree gains and loses just what the change calls for.
+  claim every story: Story {
+    if succeeds {
+      (to_visible, to_hidden) = (
+        @visible.copies(story) - (old @visible).copies(story),
+        @hidden.copies(story) - (old @hidden).copies(story),
+      )
+
+      if change is :add(added) {
+        to_visible == Int(story == added) and to_hidden == 0
+      } else {
+        any Store.find(_, number) returned found {
+          number == change.number()
+            and to_visible == found.gain(change, story, :visible)
+            and to_hidden == found.gain(change, story, :hidden)
+        }
+      }
+    }
+  }
+
+  // A number leaves the index just when it's removed.
+  claim before Index.remove(_, _, number) { change == :remove(number) }
+  claim if succeeds and change is :remove(named) { Index.remove(number: named) returned _ }
+
+  // No change alters a story that it doesn't name.
+  claim every story: Story {
+    if succeeds and story.number != change.number() {
+      @visible.copies(story) == (old @visible).copies(story)
+        and @hidden.copies(story) == (old @hidden).copies(story)
+    }
+  }
+
+  // Hiding and unhiding lose no story, and change no time or score.
+  claim every story: Story {
+    if succeeds and change is :hide(_) | :unhide(_) {
+      @visible.copies(story) + @hidden.copies(story)
+        == (old @visible).copies(story) + (old @hidden).copies(story)
+    }
+  }
+
+  // No change to a hidden story but `unhide` puts anything on the front page.
+  claim every story: Story {
+    if succeeds and change is not :unhide(_) {
+      every Store.find(_, _) returned found {
+        if found.visibility is :hidden { @visible.copies(story) == (old @visible).copies(story) }
+      }
+    }
+  }
+
   match change {
     :add(story) => {
       if @index.find(edit @pages, story.number) is not none {
@@ -154,6 +205,28 @@ fn Store.make(edit self, change: Change) {
   }
 }
 
+spec fn Change.number(self) -> Number {
+  match self {
+    :add(story) => story.number
+    :set_score(number, _) | :vote(number, _) => number
+    :hide(number) | :unhide(number) | :remove(number) => number
+  }
+}
+
+// Returns how many copies of a story one tree should gain from a change to the one that was found.
+spec fn Found.gain(self, change: Change, story: Story, side: Visibility) -> Int {
+  is_in_place = story.key() == @story.key() and side == @visibility
+  is_there_after = match change {
+    :set_score(_, score) => is_in_place and story.score == score
+    :vote(_, points) => is_in_place and story.score == @story.score + points
+    :hide(_) => story == @story and side is :hidden
+    :unhide(_) => story == @story and side is :visible
+    :add(_) | :remove(_) => false
+  }
+
+  Int(is_there_after) - Int(story == @story and side == @visibility)
+}
+
 fn Store.rescore(edit self, found: Found, score: Int) {
   match found.visibility {
     :visible => @visible.rescore(edit @pages, found.story, score)
@@ -176,6 +249,13 @@ pub fn top(folder: Path, window: Window, limit: Size, visibility: Visibility = :
   claim if succeeds {
     any query.top(_, _, asked, most) returned stories {
       asked == window and most == limit and result.stories == stories
+    }
+  }
+
+  // A query only searches the tree that it was asked for.
+  claim before query.top(_, searched, _, _) {
+    any open(_, _) returned opened {
+      searched == if visibility is :hidden { opened.hidden.root } else { opened.visible.root }
     }
   }
 

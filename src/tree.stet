@@ -33,6 +33,9 @@ pub fn Tree.roots(self) -> List<Int> {
   roots
 }
 
+// Returns how many more copies of the story this transaction has put in than it has taken out.
+pub spec fn Tree.copies(self, story: Story) -> Int { Item.story(story).stored_with(@nodes, @root) }
+
 // Fails if the top page isn't the one that the header recorded. The tree mustn't have changed yet.
 pub fn Tree.check_top_page(self, edit pager: Pager) {
   if @root is some(root) { _ = pager.read(root.pointer(), :stories) }
