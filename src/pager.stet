@@ -123,8 +123,8 @@ pub fn Pager.check_size(self) {
 // Cuts off the pages that a failed change added. After a failed sync, a disk may never keep what's
 // written to those blocks, so they can't just be overwritten.
 //
-// This waits for the first write. If it's the header that's out of date, those pages are in use,
-// and the transaction's reads have to get the chance to notice.
+// This waits until a page has to go to the disk. If it's the header that's out of date, those pages
+// are in use, and the transaction's reads have to get the chance to notice.
 fn Pager.drop_abandoned_pages(edit self) {
   if @abandoned_at.take() is some(size) { @file.resize(size) }
 }
@@ -175,6 +175,12 @@ fn Pager.read_spare_list(edit self) {
 }
 
 fn Pager.write_spare_lists(edit self) {
+  // A transaction that only released pages hasn't read the first list, and tops it up. Otherwise a
+  // run of removals would make each page a list of its own, which the next batch couldn't use.
+  if @fresh.is_empty() and not @released.is_empty() and @next_spare_list != no_list {
+    @read_spare_list()
+  }
+
   // A page that was added and then released would leave a hole in the file, or the file too short.
   for number in copy @reusable {
     if @fresh.has(number) { @write(number, :spare_list, []) }
@@ -196,10 +202,10 @@ pub fn Pager.spare_pages(edit self) -> List<PageNumber> {
 pub fn Pager.write(edit self, number: PageNumber, kind: Kind, words: [Int]) -> ignorable Pointer {
   claim if not (old @fresh).has(number) { io.File.write_at never called }
 
-  @drop_abandoned_pages()
   image = page.seal(number, kind, words)
   pointer = page.pointer_to(number, image)
   if @fresh.has(number) {
+    @drop_abandoned_pages()
     @file.write_at(number * page.size, image)
     @base[number] = pointer
   } else {
@@ -218,6 +224,7 @@ pub fn Pager.commit(edit self, roots: [Int], format: Format = one_tree) -> io.Er
   claim before Pager.write(_, _, _, _) { io.File.sync never called }
 
   @write_spare_lists()
+  if not @journaled.is_empty() { @drop_abandoned_pages() }
 
   // The journal mustn't lead to a page that a power cut could still take away.
   if not @fresh.is_empty() { @file.sync() }

@@ -180,6 +180,18 @@ test "a store that keeps adding stories and removing its oldest stops growing" {
   expect sizes.last() == sizes[sizes.size / 2]
 }
 
+test "the room of stories that were removed one at a time is used by the very next batch" {
+  create("db", 3)
+  adds = List.filled_by(100, at => Change.add(story_at(at, at, at % 10)))
+  expect apply("db", adds) is none
+  size = Fs.files["db/pages"].size
+  for number in 0..100 { expect apply("db", [:remove(number)]) is none }
+  expect apply("db", adds) is none
+
+  // The page that listed the spare ones has to wait for the commit.
+  expect Fs.files["db/pages"].size <= size + page.size
+}
+
 fn stories_if_created() -> List<Story>? {
   some(everything()) catch pager.Refusal.no_store { none }
 }
