@@ -528,6 +528,7 @@ test "whatever fails in a change to a hidden story, it's made whole or not at al
 
 test "whatever fails in a batch that rebuilds the hidden tree and merges the index, it's whole"
     with scenarios {
+  set_time_limit(120s)
   batch = List.filled_by(9, at => "hide {at + 1}\nremove {at + 10}\n").join("")
   with_deep_store(() => check_all_or_nothing("db apply", input: batch, reads: with_hidden))
 }
