@@ -519,6 +519,7 @@ test "whatever fails as the first story is hidden, it's in just one tree" with s
 }
 
 test "whatever fails in a change to a hidden story, it's made whole or not at all" with scenarios {
+  set_time_limit(120s)
   command = each("db unhide 1", "db remove 1", "db vote 1 5")
   with_deep_store(() => {
     succeed("db hide 1")
