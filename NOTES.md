@@ -1,7 +1,12 @@
 # Notes
 
 ## Open questions
-None.
+- Should `put` bring a hidden story back? Its ticket says that `top` then lists the story "as if it
+  had been removed and added afresh", which would. But it doesn't mention hiding, and by rule 9 only
+  `unhide` does that. So a hidden story takes the given time and score, and stays hidden. Otherwise
+  each poll of the feed would undo the moderators' work.
+- Should a removed story stay out while the feed still has it? The store forgets a removed number, so
+  `put` adds it again, on the front page, as the ticket's cases ask. To keep it off, hide it instead.
 
 ## Rules that must always hold
 1. No story outranks one held in a page above it.
@@ -19,17 +24,20 @@ None.
 8. Wherever a batch is cut off, no line is ever made in part: the batch is refused and nothing
    changes, or the cut fell between lines and just the whole lines before it are made.
 9. Only `unhide` brings a hidden story back, and only `remove` takes a story out of the store. No
-   vote, rebuild or kill does either.
+   vote, `put`, rebuild or kill does either.
 10. Hiding and unhiding never change a story's time or score, and neither they nor `remove` alter any
     other story.
 11. A version of the program from before hiding refuses a store that has a hidden story, with exit 2.
+12. After `put`, the store has that number just once, with the given time and score, and no other story
+    is altered.
+13. Sending a batch of `put` lines twice in a row gives the same answers as sending it once.
 
 ## Other rules
 - A story has only a number, a publication time and a score, with no title or link. Nothing records
   who hid or removed it, or when.
 - Any publication time in the years 0 to 9999 is accepted, in any order, even one in the future. It's
-  kept to the microsecond, and only changes if the story is removed and added again.
-- Adding a number that's already there is refused, even with the same time and score.
+  kept to the microsecond, and only changes by `put`, or if the story is removed and added again.
+- `add` refuses a number that's already there, even with the same time and score.
 - A vote that would take a score past 64 bits is refused.
 - In `check`, `tree pages` includes the pages of hidden stories, and `levels` is the height of the
   taller tree: that of the hidden stories, or that of the others.
