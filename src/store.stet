@@ -5,11 +5,12 @@ import ./index { Index }
 import ./node { Capacity }
 import ./pager { Access, Pager }
 import ./query
-import ./story { Number, Story, Visibility, Window }
+import ./story { Key, Number, Story, Visibility, Window }
 import ./tree { Tree }
 
 pub type Change =
   | add(Story)
+  | put(Story)
   | set_score(Number, Int)
   | vote(Number, points: Int)
   | hide(Number)
@@ -168,8 +169,14 @@ fn Store.make(edit self, change: Change) {
         fail Reason.already_added(story.number)
       }
 
-      @index.add(edit @pages, story.key())
-      @visible.add(edit @pages, story)
+      @add(story)
+    }
+    :put(story) => match @index.find(edit @pages, story.number) {
+      some(key) => {
+        found = @find_at(key)
+        @replace(found, story)
+      }
+      none => @add(story)
     }
     :set_score(number, score) => {
       found = @find(number)
@@ -207,7 +214,7 @@ fn Store.make(edit self, change: Change) {
 
 spec fn Change.number(self) -> Number {
   match self {
-    :add(story) => story.number
+    :add(story) | :put(story) => story.number
     :set_score(number, _) | :vote(number, _) => number
     :hide(number) | :unhide(number) | :remove(number) => number
   }
@@ -217,6 +224,7 @@ spec fn Change.number(self) -> Number {
 spec fn Found.gain(self, change: Change, story: Story, side: Visibility) -> Int {
   is_in_place = story.key() == @story.key() and side == @visibility
   is_there_after = match change {
+    :put(given) => story == given and side == @visibility
     :set_score(_, score) => is_in_place and story.score == score
     :vote(_, points) => is_in_place and story.score == @story.score + points
     :hide(_) => story == @story and side is :hidden
@@ -227,6 +235,22 @@ spec fn Found.gain(self, change: Change, story: Story, side: Visibility) -> Int 
   Int(is_there_after) - Int(story == @story and side == @visibility)
 }
 
+fn Store.add(edit self, story: Story) {
+  @index.add(edit @pages, story.key())
+  @visible.add(edit @pages, story)
+}
+
+// The story stays in the tree that it was found in, since only `unhide` may bring one back.
+fn Store.replace(edit self, found: Found, story: Story) {
+  if story.published == found.story.published { return @rescore(found, story.score) }
+
+  @index.remove(edit @pages, story.number)
+  @index.add(edit @pages, story.key())
+  edit tree = if found.visibility is :hidden { @hidden } else { @visible }
+  tree.remove(edit @pages, found.story)
+  tree.add(edit @pages, story)
+}
+
 fn Store.rescore(edit self, found: Found, score: Int) {
   match found.visibility {
     :visible => @visible.rescore(edit @pages, found.story, score)
@@ -234,13 +258,17 @@ fn Store.rescore(edit self, found: Found, score: Int) {
   }
 }
 
-// The visible tree comes first, so that hidden stories cost the others no reads.
 fn Store.find(edit self, number: Number) -> Found {
   claim if succeeds { result.story.number == number }
 
   key = @index.find(edit @pages, number) else fail Reason.no_such_story(number)
+  @find_at(key)
+}
+
+// The visible tree comes first, so that hidden stories cost the others no reads.
+fn Store.find_at(edit self, key: Key) -> Found {
   if @visible.find(edit @pages, key) is some(story) { return Found { story, visibility: :visible } }
-  story = @hidden.find(edit @pages, key) else fail Disagreement { number }
+  story = @hidden.find(edit @pages, key) else fail Disagreement { number: key.number }
   Found { story, visibility: :hidden }
 }
 

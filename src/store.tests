@@ -1,7 +1,7 @@
 import io
 import random
 import system { FakeDisk }
-import ./helpers { seconds_window, sort_whole_window, story_at }
+import ./helpers { random_stories, seconds_window, sort_whole_window, story_at }
 import ./journal { JournalError, Unconfirmed }
 import ./page { Damaged }
 
@@ -28,6 +28,10 @@ fn after_batch(model: Model, changes: [Change]) -> Model? {
       :add(story) => {
         if after.position(story.number) is not none { return none }
         after.stories.push(story)
+      }
+      :put(story) => match after.position(story.number) {
+        some(at) => after.stories[at] = story
+        none => after.stories.push(story)
       }
       :set_score(number, score) => after.stories[try after.position(number)].score = score
       :vote(number, points) => {
@@ -85,7 +89,9 @@ test "any changes, however extreme, do what they do to a plain list" (changes: L
 // Returns a change that the model allows. There are few numbers, so each goes through a lot.
 fn allowed_change(edit rng: random.Rng, model: Model) -> Change {
   number = rng.below(70)
-  if model.position(number) is none { return :add(story_at(number, rng.below(20), rng.below(5))) }
+  story = story_at(number, rng.below(20), rng.below(5))
+  if rng.chance(0.2) { return :put(story) }
+  if model.position(number) is none { return :add(story) }
   match rng.below(7) {
     0 => :vote(number, rng.between(-2, 3))
     1 => :set_score(number, rng.between(-20, 20))
@@ -95,7 +101,7 @@ fn allowed_change(edit rng: random.Rng, model: Model) -> Change {
   }
 }
 
-test "a long run of votes and moderation answers as a plain list does" (seed: u32) {
+test "a long run of votes, puts and moderation answers as a plain list does" (seed: u32) {
   var rng = random.new(seed), model = Model {}
   create("db", rng.between(3, 6))
   for _ in 0..12 {
@@ -111,8 +117,7 @@ test "a long run of votes and moderation answers as a plain list does" (seed: u3
     from = rng.below(20)
     expect_same_tops(model, seconds_window(from, from + rng.below(15)), 7)
     for story in rng.sample(model.stories, min(model.stories.size, 3)) {
-      shown = look_up("db", story.number)
-      expect shown.stories == [story] and shown.visibility == model.visibility(story)
+      expect_shown(story, model.visibility(story))
     }
   }
 }
@@ -142,6 +147,51 @@ test "a long run of stories and votes answers as a plain list does" (seed: u32) 
       expect look_up("db", story.number).stories == [story]
     }
   }
+}
+
+fn expect_shown(story: Story, visibility: Visibility) {
+  shown = look_up("db", story.number)
+  expect shown.stories == [story] and shown.visibility == visibility
+}
+
+test "put gives a story any time and score, and leaves it hidden or not" {
+  (count, visibility) = (each(1, 20), each(Visibility.all))
+  given = story_at(0, each(-99, 9, 10, 11, 99), each(Int.min_value(), 0, 3, Int.max_value()))
+  create("db", 3)
+  var model = Model {}
+  var changes = List.filled_by(count, at => Change.add(story_at(at, (at + 10) % 20, at % 7)))
+  if visibility is :hidden { changes.append(List.filled_by(count, at => Change.hide(at))) }
+  expect_like_the_model(edit model, changes)
+  expect_like_the_model(edit model, [:put(given)])
+  expect_shown(given, visibility)
+}
+
+test "a batch of puts that's sent again changes no answer" (seed: u32) {
+  var rng = random.new(seed), model = Model {}
+  create("db", rng.between(3, 6))
+  adds = random_stories(edit rng, 30).map(story => Change.add(story))
+  expect_like_the_model(edit model, adds + List.filled_by(10, _ => Change.hide(rng.below(30))))
+
+  // Some of the numbers are new, and some come more than once.
+  feed = List.filled_by(rng.between(1, 60), _ => {
+    Change.put(story_at(rng.below(45), rng.below(20), rng.below(5)))
+  })
+
+  expect_like_the_model(edit model, feed)
+  expect apply("db", feed) is none
+  expect_same_tops(model, Window {}, 45)
+  expect_same_tops(model, seconds_window(5, 15), 7)
+  for story in model.stories { expect_shown(story, model.visibility(story)) }
+  expect check("db").stories == model.stories.size
+}
+
+test "a put that leaves a story as it was changes no byte" {
+  create("db", 3)
+  feed = List.filled_by(30, at => Change.put(story_at(at, at, at % 7)))
+  expect apply("db", feed + [Change.hide(3)]) is none
+  before = copy Fs.files
+  expect apply("db", feed) is none
+  expect Fs.files == before
 }
 
 test "a refused batch says which change was refused, and why, and changes no byte" {
