@@ -20,6 +20,7 @@ data Options { folder: cli.File, command: Command }
 type Command =
   | init(Init)  // create an empty store
   | add(number: Number, time: Time, score: Int)  // add a story
+  | put(number: Number, time: Time, score: Int)  // add a story, or replace its time and score
   | score(number: Number, score: Int)  // set a story's score
   | vote(number: Number, points: Int)  // add points to a story's score, or take them off
   | hide(number: Number)  // take a story off the front page
@@ -90,6 +91,9 @@ fn run(folder: Path, command: Command) {
     :init(init) => store.create(folder, init.per_page)
     :add(number, time, score) => {
       apply(folder, [:add(Story { number, published: time.moment, score })])
+    }
+    :put(number, time, score) => {
+      apply(folder, [:put(Story { number, published: time.moment, score })])
     }
     :score(number, score) => apply(folder, [:set_score(number, score)])
     :vote(number, points) => apply(folder, [:vote(number, points)])

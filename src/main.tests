@@ -161,11 +161,76 @@ test "batches hide, bring back and remove stories, whole or not at all" with sce
   })
 }
 
+test "put adds a story or replaces its time and score, in order with other lines" with scenarios {
+  scenarios.run(main, autostart: false, () => {
+    succeed("db init")
+    first = """
+      add 1 2027-01-07T08:00:00Z 40
+      add 2 2027-01-07T08:10:00Z 90
+      vote 1 5
+      put 1 2027-01-07T08:00:00Z 42
+      put 4 2027-01-07T09:30:00Z 7
+      put 4 2027-01-07T08:15:00Z 52
+      put 3 2027-01-07T08:20:00Z 50
+      vote 3 2
+
+      """
+    expect run_command("db apply", input: first) == CommandResult {}
+    succeed("db put 2 2027-01-06T23:00:00Z 60")
+
+    raise = "put 1 2027-01-07T08:30:00Z 999\n"
+    twice = "put 5 2027-01-07T08:40:00Z 1\nadd 5 2027-01-07T08:40:00Z 1\n"
+    expect run_command("db apply", input: raise + twice)
+      == failure(1, "line 3: story 5 has already been added")
+    expect run_command("db apply", input: raise + "put 2 70\n")
+      == failure(2, "line 2: {notation.Mistake.unknown_form.message}")
+    expect run_command("db top --from 2027-01-07T08:00:00Z --before 2027-01-07T09:00:00Z").stdout
+      == "3 2027-01-07T08:20:00Z 52\n4 2027-01-07T08:15:00Z 52\n1 2027-01-07T08:00:00Z 42\n"
+
+    last = """
+      remove 3
+      put 3 1799312400 -4
+      put 1 2027-01-07T08:00:00Z 42
+      put 4 2027-01-07T10:00:00Z 52
+
+      """
+    expect run_command("db apply", input: last) == CommandResult {}
+    expect run_command("db top").stdout == """
+      2 2027-01-06T23:00:00Z 60
+      4 2027-01-07T10:00:00Z 52
+      1 2027-01-07T08:00:00Z 42
+      3 2027-01-07T09:00:00Z -4
+
+      """
+  })
+}
+
+test "a put of a new story succeeds, and so does the same one again" with scenarios {
+  with_store(() => {
+    for _ in 0..2 {
+      succeed("db put 6 2027-03-01T08:50:00Z -3")
+      expect listed("--last 1h") == "4 5 6"
+    }
+  })
+}
+
+test "a hidden story takes a put's time and score, and stays hidden" with scenarios {
+  time = each("2027-02-20T12:00:00Z", "2027-03-01T08:55:00Z")
+  with_store(() => {
+    succeed("db hide 1")
+    succeed("db put 1 {time} 50")
+    expect listed("") == "2 3 4 5"
+    expect run_command("db top --hidden").stdout == "1 {time} 50 hidden\n"
+    succeed("db unhide 1")
+    expect listed("") == "2 1 3 4 5"
+  })
+}
+
 test "the help, and the message for a line of unknown form, name every change" with scenarios {
   with_store(() => {
     help = run_command("--help").stdout
     message = run_command("db apply", input: "delete 1\n").stderr
-    for name in ["add", "score", "vote", "hide", "unhide", "remove"] {
+    for name in ["add", "put", "score", "vote", "hide", "unhide", "remove"] {
       expect help.contains(" {name} ") and message.contains(" {name} NUMBER")
     }
 
@@ -358,6 +423,10 @@ test "a wrong command line exits with 2" with scenarios {
     for command in [
       "db add -1 0 0",
       "db add 9 yesterday 0",
+      "db put -1 0 0",
+      "db put 1 yesterday 0",
+      "db put 1 0 1.5",
+      "db put 1 0",
       "db top --last 0s",
       "db top --last 1h --from 0",
       "db top --from 5 --before 4",

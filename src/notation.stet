@@ -30,7 +30,7 @@ pub fn story_line(story: Story, visibility: Visibility) -> Text {
 }
 
 pub table Mistake | message: Str {
-  unknown_form    | "expected add NUMBER TIME SCORE, score NUMBER SCORE, vote NUMBER POINTS, hide NUMBER, unhide NUMBER or remove NUMBER"
+  unknown_form    | "expected add NUMBER TIME SCORE, put NUMBER TIME SCORE, score NUMBER SCORE, vote NUMBER POINTS, hide NUMBER, unhide NUMBER or remove NUMBER"
   bad_number      | "a story's number has to be a whole number from 0 to 2^63 - 1"
   bad_time        | "expected a time such as 2027-01-07T09:00:00Z, or seconds since 1970"
   bad_score       | "a score or a vote has to be a whole number that fits in 64 bits"
@@ -40,17 +40,22 @@ pub table Mistake | message: Str {
 pub fn parse_change(line: [u8]) -> Change {
   text = line.utf8() else fail Mistake.unknown_form
   match text.words().list() {
-    ["add", number, published, score] => :add(Story {
-      number: parse_number(number),
-      published: Time.read(published)?.moment else fail Mistake.bad_time,
-      score: parse_score(score),
-    })
+    ["add", number, published, score] => :add(parse_story(number, published, score))
+    ["put", number, published, score] => :put(parse_story(number, published, score))
     ["score", number, score] => :set_score(parse_number(number), parse_score(score))
     ["vote", number, points] => :vote(parse_number(number), parse_score(points))
     ["hide", number] => :hide(parse_number(number))
     ["unhide", number] => :unhide(parse_number(number))
     ["remove", number] => :remove(parse_number(number))
     else => fail Mistake.unknown_form
+  }
+}
+
+fn parse_story(number: Str, published: Str, score: Str) -> Story {
+  Story {
+    number: parse_number(number),
+    published: Time.read(published)?.moment else fail Mistake.bad_time,
+    score: parse_score(score),
   }
 }
 

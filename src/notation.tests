@@ -17,6 +17,7 @@ test reprinted {
 
 test "each kind of change is read" {
   expect parse_change("add 7 60 -2") == :add(story_at(7, 60, -2))
+  expect parse_change("put 7 60 -2") == :put(story_at(7, 60, -2))
   expect parse_change("  score\t7  12 ") == :set_score(7, 12)
   expect parse_change("vote 7 +1") == :vote(7, 1)
   expect parse_change("hide 7") == :hide(7)
@@ -32,6 +33,14 @@ test "each mistake is named" {
   expect parse_change(each("hide -1", "unhide x", "remove 1.5")) fails Mistake.bad_number
   expect parse_change("add 7 noon 1") fails Mistake.bad_time
   expect parse_change(each("vote 7 1.5", "score 7 9223372036854775808")) fails Mistake.bad_score
+}
+
+test parse_change {
+  "put 7 1"      => fails Mistake.unknown_form
+  "put 7 60 1 1" => fails Mistake.unknown_form
+  "put -1 60 1"  => fails Mistake.bad_number
+  "put 7 noon 1" => fails Mistake.bad_time
+  "put 7 60 1.5" => fails Mistake.bad_score
 }
 
 test "a story that's printed can be added again" (number: Number, micros: i32, score: Int) {
