@@ -603,6 +603,15 @@ test "whatever fails in a batch that rebuilds the hidden tree and merges the ind
   with_deep_store(() => check_all_or_nothing("db apply", input: batch, reads: with_hidden))
 }
 
+test "whatever fails as a put moves a story in time, it's there just once" with scenarios {
+  set_time_limit(120s)
+  is_hidden = each(false, true)
+  with_deep_store(() => {
+    if is_hidden { succeed("db hide 1") }
+    check_all_or_nothing("db put 1 30 85", reads: with_hidden)
+  })
+}
+
 test "whatever fails during init, there's an empty store or none" with scenarios {
   scenarios.run(main, autostart: false, () => check_all_or_nothing("db init", reads: whole_state))
 }
@@ -628,6 +637,12 @@ test "a moderator and someone else at the same story act as if they took turns" 
   set_time_limit(120s)
   other = each("db hide 1", "db unhide 1", "db remove 1", "db vote 1 5", "db top --hidden")
   with_store(() => check_concurrent("db hide 1", other, reads: with_hidden))
+}
+
+test "an importer and someone else at the same story act as if they took turns" with scenarios {
+  set_time_limit(120s)
+  (number, other) = each((6, "put 6 1 9"), (6, "add 6 1 9"), (1, "hide 1"), (1, "vote 1 5"))
+  with_store(() => check_concurrent("db put {number} 0 8", "db {other}", reads: with_hidden))
 }
 
 test "only one of two inits at once succeeds" with scenarios {

@@ -341,6 +341,7 @@ test "whichever page's write is lost, no answer mixes an old page with new ones"
       expect_right_or_reported(if number == 0 { earlier.stories } else { latest.stories })
       expect_made_or_untouched([])
       expect_made_or_untouched([:vote(rng.below(25), 9)])
+      expect_made_or_untouched([:put(story_at(rng.below(30), rng.below(24), rng.below(9)))])
       expect_made_or_untouched([:add(story_at(rng.between(20, 30), rng.below(24), rng.below(9)))])
     }
   }
