@@ -85,13 +85,14 @@ fn Store.commit(edit self) -> io.Error? {
 
 fn Store.make(edit self, change: Change) {
   // A story is only added if the index lacks its number, and it then goes into both. Any other
-  // story that goes into a tree has just left the other.
+  // story that goes into a tree has just left the other, or replaces one with its number.
   claim before Tree.add(_, _, story) {
     if change is :hide(_) | :unhide(_) {
       Tree.remove(story: story) returned _
     } else {
-      change == :add(story)
-        and any Index.find(_, _, number) returned none { number == story.number }
+      is_new = Index.find(number: story.number) returned none
+      is_moving = any Tree.remove(_, _, stale) returned _ { stale.number == story.number }
+      (change == :add(story) and is_new) or (change == :put(story) and (is_new or is_moving))
     }
   }
 
@@ -99,18 +100,33 @@ fn Store.make(edit self, change: Change) {
     any Index.add(_, _, key) returned _ { key == story.key() }
   }
 
+  // A put leaves the index with the story's time.
+  claim if succeeds and change is :put(story) {
+    Index.add(key: story.key()) returned _
+      or (Index.remove never called
+        and any Store.find_at(_, _) returned found { found.story.key() == story.key() })
+  }
+
+  // A number only goes into the index if it wasn't found there, or has just left.
+  claim before Index.add(_, _, key) {
+    Index.add never called
+      and (Index.find(number: key.number) returned none
+        or Index.remove(number: key.number) returned _)
+  }
+
   // A new score goes to the story that was named, and a vote adds to the score that it has now.
   claim before Tree.rescore(_, _, story, score) {
-    any Store.find(_, number) returned found {
-      found.story == story and match change {
-        :set_score(named, wanted) => number == named and score == wanted
-        :vote(named, points) => number == named and score == story.score + points
+    any Store.find_at(_, key) returned found {
+      found.story == story and key.number == change.number() and match change {
+        :put(given) => Story { ..story, score } == given
+        :set_score(_, wanted) => score == wanted
+        :vote(_, points) => score == story.score + points
         else => false
       }
     }
   }
 
-  claim if succeeds and change is not :hide(_) | :unhide(_) {
+  claim if succeeds and change is not :put(_) | :hide(_) | :unhide(_) {
     Tree.add.calls.size + Tree.rescore.calls.size + Tree.remove.calls.size == 1
   }
 
@@ -122,20 +138,24 @@ fn Store.make(edit self, change: Change) {
         @hidden.copies(story) - (old @hidden).copies(story),
       )
 
-      if change is :add(added) {
+      if change is :add(added) | :put(added) and Index.find(number: added.number) returned none {
         to_visible == Int(story == added) and to_hidden == 0
       } else {
-        any Store.find(_, number) returned found {
-          number == change.number()
-            and to_visible == found.gain(change, story, :visible)
-            and to_hidden == found.gain(change, story, :hidden)
-        }
+        change is not :add(_)
+          and any Store.find_at(_, key) returned found {
+            key.number == change.number()
+              and to_visible == found.gain(change, story, :visible)
+              and to_hidden == found.gain(change, story, :hidden)
+          }
       }
     }
   }
 
-  // A number leaves the index just when it's removed.
-  claim before Index.remove(_, _, number) { change == :remove(number) }
+  // A number leaves the index just when it's removed, or for a put to give it a new time.
+  claim before Index.remove(_, _, number) {
+    change == :remove(number) or (change is :put(story) and story.number == number)
+  }
+
   claim if succeeds and change is :remove(named) { Index.remove(number: named) returned _ }
 
   // No change alters a story that it doesn't name.
@@ -157,8 +177,20 @@ fn Store.make(edit self, change: Change) {
   // No change to a hidden story but `unhide` puts anything on the front page.
   claim every story: Story {
     if succeeds and change is not :unhide(_) {
-      every Store.find(_, _) returned found {
+      every Store.find_at(_, _) returned found {
         if found.visibility is :hidden { @visible.copies(story) == (old @visible).copies(story) }
+      }
+    }
+  }
+
+  // A put of what the store already has alters no story, so sending it again is harmless.
+  claim every story: Story {
+    if succeeds and change is :put(given) {
+      every Store.find_at(_, _) returned found {
+        if found.story == given {
+          @visible.copies(story) == (old @visible).copies(story)
+            and @hidden.copies(story) == (old @hidden).copies(story)
+        }
       }
     }
   }
