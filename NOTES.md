@@ -1,12 +1,7 @@
 # Notes
 
 ## Open questions
-- Should `put` bring a hidden story back? Its ticket says that `top` then lists the story "as if it
-  had been removed and added afresh", which would. But it doesn't mention hiding, and by rule 9 only
-  `unhide` does that. So a hidden story takes the given time and score, and stays hidden. Otherwise
-  each poll of the feed would undo the moderators' work.
-- Should a removed story stay out while the feed still has it? The store forgets a removed number, so
-  `put` adds it again, on the front page, as the ticket's cases ask. To keep it off, hide it instead.
+None.
 
 ## Rules that must always hold
 1. No story outranks one held in a page above it.

@@ -226,6 +226,28 @@ test "a hidden story takes a put's time and score, and stays hidden" with scenar
   })
 }
 
+test "put leaves a hidden story hidden, and adds a removed one again" with scenarios {
+  scenarios.run(main, autostart: false, () => {
+    succeed("db init")
+    batch = """
+      add 1 2027-01-07T08:00:00Z 40
+      add 2 2027-01-07T08:10:00Z 90
+      add 3 2027-01-07T08:20:00Z 50
+      hide 2
+      hide 3
+      remove 3
+      put 2 2027-01-07T08:15:00Z 95
+      put 3 2027-01-07T08:25:00Z 41
+
+      """
+    expect run_command("db apply", input: batch) == CommandResult {}
+    expect run_command("db vote 9 1") == failure(1, "there's no story 9")
+    succeed("db vote 1 1")
+    expect run_command("db top").stdout == "1 2027-01-07T08:00:00Z 41\n3 2027-01-07T08:25:00Z 41\n"
+    expect run_command("db top --hidden").stdout == "2 2027-01-07T08:15:00Z 95 hidden\n"
+  })
+}
+
 test "the help, and the message for a line of unknown form, name every change" with scenarios {
   with_store(() => {
     help = run_command("--help").stdout
@@ -468,6 +490,16 @@ test "a damaged journal, or a format from a later version, stops every command" 
       == failure(2, "the store has format 4, which this version can't read")
     write_file("db/journal", "not pages")
     expect run_command(command) == failure(4, "the journal is damaged")
+  })
+}
+
+test "a damaged journal is reported even if the header is damaged too" with scenarios {
+  scenarios.run(main, autostart: false, () => {
+    write_file("db/pages", "not a header\n")
+    write_file("db/journal", "not a journal\n")
+    for command in ["db vote 1 1", "db top"] {
+      expect run_command(command) == failure(4, "the journal is damaged")
+    }
   })
 }
 
