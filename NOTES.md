@@ -26,6 +26,8 @@ None.
 12. After `put`, the store has that number just once, with the given time and score, and no other story
     is altered.
 13. Sending a batch of `put` lines twice in a row gives the same answers as sending it once.
+14. A backup that's made as README.md says is sound. So nothing in a store's folder changes without
+    an exclusive flock on `pages`, once that file exists.
 
 ## Other rules
 - A story has only a number, a publication time and a score, with no title or link. Nothing records
