@@ -691,3 +691,35 @@ test "votes that arrive at the same time all count" with scenarios {
     expect run_command("db top -n 1").stdout == "20 1970-01-01T00:00:20Z 120\n"
   })
 }
+
+const sync_time = 1s
+
+// A vote syncs three times.
+const change_time = 3 * sync_time
+
+// Starts a command, and gives it a tenth of a second to reach the store.
+fn arrive(command: Str) -> scenarios.HostProcess {
+  process = start_command("db {command}")
+  scenarios.wait(100ms)
+  process
+}
+
+// Runs a test while a change to story 2 has the store, on a disk that makes every change slow.
+fn with_busy_store(scene: fn()) {
+  with_store(() => {
+    set_disk_fault(:slow(sync_time))
+    first = arrive("vote 2 1")
+    scene()
+    expect first.wait_for_exit(1m) == 0
+  })
+}
+
+fn story_1_with(score: Int) -> Text { "1 2027-02-20T12:00:00Z {score}\n" }
+
+test "a query doesn't overtake a vote that's waiting behind another query" with scenarios {
+  with_busy_store(() => {
+    (top, vote, show) = (arrive("top -n 1"), arrive("vote 1 1"), arrive("show 1"))
+    for process in [top, vote, show] { expect process.wait_for_exit(1m) == 0 }
+    expect top.stdout() == story_1_with(500) and show.stdout() == story_1_with(501)
+  })
+}
