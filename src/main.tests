@@ -723,3 +723,51 @@ test "a query doesn't overtake a vote that's waiting behind another query" with 
     expect top.stdout() == story_1_with(500) and show.stdout() == story_1_with(501)
   })
 }
+
+type Tenths = Int where 0 <= it <= 40
+type Mishap = nothing | killed
+data Caller { delay: Tenths, is_change: Bool, mishap: Mishap }
+type Callers = List<Caller> where it.size <= 10
+
+// What a caller should print, and by when.
+data Promise { process: scenarios.HostProcess, output: Text, due: MonotonicTime }
+
+// How long the store may stand idle between one turn and the next.
+const handover_time = 50ms
+
+test "commands take their turns in order of arrival, and wait just for those ahead" (
+  callers: Callers,
+) with scenarios {
+  set_time_limit(120s)
+  with_busy_store(() => {
+    var free_at = Clock.monotonic() + change_time, score = 500, promises = List<Promise>()
+    for at, caller in callers {
+      scenarios.wait(100ms * caller.delay)
+
+      // Each vote is a bit of its own, so a score shows just which of them were made.
+      points = 1 << at
+      process = arrive(if caller.is_change { "vote 1 {points}" } else { "show 1" })
+      is_waiting = Clock.monotonic() + 1s < free_at
+      if is_waiting and caller.mishap is :killed {
+        process.signal(:kill)
+        continue
+      }
+
+      free_at = max(free_at, Clock.monotonic()) + handover_time
+      if caller.is_change {
+        free_at += change_time
+        score += points
+      }
+
+      output = if caller.is_change { "" } else { story_1_with(score) }
+      promises.push(Promise { process, output, due: free_at })
+    }
+
+    for promise in promises {
+      expect promise.process.wait_for_exit(max(promise.due - Clock.monotonic(), 0s)) == 0
+      expect promise.process.stdout() == promise.output
+    }
+
+    expect run_command("db show 1").stdout == story_1_with(score)
+  })
+}
