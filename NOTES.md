@@ -13,7 +13,7 @@ None.
    pages, however many stories are hidden or removed, and says how many.
 5. A rebuild never writes over a page that's still in use, and no page is lost. The room that removed
    stories took is used again.
-6. Votes that arrive at the same time all count.
+6. Votes that arrive at the same time all count, and every confirmed vote counts just once.
 7. A damaged page is reported, and never turned into an answer. That includes one that a lost write
    left out of date, apart from the cases under "Damage that isn't noticed" in README.md.
 8. Wherever a batch is cut off, no line is ever made in part: the batch is refused and nothing
@@ -28,6 +28,8 @@ None.
 13. Sending a batch of `put` lines twice in a row gives the same answers as sending it once.
 14. A backup that's made as README.md says is sound. So nothing in a store's folder changes without
     an exclusive flock on `pages`, once that file exists.
+15. No command is starved by later ones: neither a change nor a query waits much longer than those
+    ahead of it take. Queries run side by side, and need no permission to write.
 
 ## Other rules
 - A story has only a number, a publication time and a score, with no title or link. Nothing records
@@ -46,7 +48,6 @@ None.
 - A byte-order mark at the start of a batch is skipped. With nothing after it, it's a line that has
   no ending, and not empty input.
 - A query that meets a damaged page prints no stories. Queries that don't need that page still work.
-- A writer that's waiting keeps new queries out, so votes aren't starved.
 - The file of pages never shrinks. Spare pages are reused by later changes. It can't grow past
   2^32 pages (16 TiB).
 - DIR may be a link, and another store's folder may take its name at any time. A command that's

@@ -239,4 +239,6 @@ claim never uses files except [
   io.File.write_at,
   io.File.resize,
   io.File.sync,
+  Disk.lock,
+  Disk.is_locked,
 ]

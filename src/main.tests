@@ -771,3 +771,34 @@ test "commands take their turns in order of arrival, and wait just for those ahe
     expect run_command("db show 1").stdout == story_1_with(score)
   })
 }
+
+// Runs part of a test while the store is locked as a query or a backup locks it.
+fn with_shared_lock(scene: fn()) {
+  scenarios.main_host()
+    .run_function(
+      () => {
+        pages = io.open("db/pages")
+        pages.lock(shared: true)
+        scene()
+        pages.unlock()
+      } catch cause {
+        panic("{cause}")
+      }
+    )
+}
+
+test "queries run beside a long one, but not past a vote that's waiting for it" with scenarios {
+  with_store(() => {
+    var waiting = List<scenarios.HostProcess>()
+    with_shared_lock(() => {
+      expect arrive("show 1").exit_code() == 0
+      waiting = [arrive("vote 1 1"), arrive("show 1")]
+      scenarios.wait(30s)
+      expect waiting.all(process => process.exit_code() is none)
+    })
+
+    for process in waiting { expect process.wait_for_exit(handover_time) == 0 }
+    expect waiting[0].stderr() == "stories: still waiting for a turn at db/pages\n"
+    expect waiting[1].stdout() == story_1_with(501)
+  })
+}

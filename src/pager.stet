@@ -7,6 +7,7 @@
 import io
 import ./journal { Journal }
 import ./page { Damaged, Kind, PageNumber, Pointer, Words }
+import ./queue { Access }
 
 // Format 1 is format 2 with no checksums in its pointers. They're filled in as pages are written.
 // Format 3 is format 2 with the roots of a second tree, for the hidden stories.
@@ -18,8 +19,6 @@ pub const two_trees: Format = 3
 const file_name = "pages"
 const max_listed = page.max_words - 2
 const no_list = Pointer { page: 0 }
-
-pub type Access = reading | changing
 
 pub type Refusal = no_store | store_exists | unknown_format(Int)
 
@@ -107,10 +106,7 @@ fn open_locked(path: Path, access: Access) -> (io.Folder, io.File) {
     folder.open_to_write(file_name, create: false)
   }
 
-  // A writer holds the folder's lock while it waits for the file's. That keeps new readers out, so
-  // a busy front page can't starve the votes.
-  _turnstile = folder.lock(shared: is_reader)
-  file.lock(shared: is_reader)
+  queue.take_turn(folder, file, access)
   (folder, file)
 }
 

@@ -3,8 +3,9 @@ import io
 import ./audit { Disagreement, Summary }
 import ./index { Index }
 import ./node { Capacity }
-import ./pager { Access, Pager }
+import ./pager { Pager }
 import ./query
+import ./queue { Access }
 import ./story { Key, Number, Story, Visibility, Window }
 import ./tree { Tree }
 

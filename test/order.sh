@@ -1,0 +1,36 @@
+#!/bin/sh
+# Lines up real commands at a store that's in use, on the system's own locks and clock.
+set -eu
+
+"$PROGRAM" db init
+"$PROGRAM" db add 1 1 0
+
+# Starts a command, and returns once it's waiting. Arguments: a file for its output, and the command.
+arrive() {
+  output=$1
+  shift
+  "$PROGRAM" db "$@" > "$output" 2> /dev/null 9<&- &
+  until ls -l "/proc/$!/fd" | grep -q 'db/pages$' && grep -q '^State:.S' "/proc/$!/status"; do
+    kill -0 $!
+    sleep 0.01
+  done
+  sleep 0.1
+}
+
+trap 'exec 9<&-; wait' EXIT
+exec 9< db/pages
+flock 9
+started=
+for round in 1 2 3 4 5; do
+  arrive "seen$round" show 1
+  started="$started $!"
+  arrive /dev/null vote 1 100
+  kill -KILL $!
+  arrive /dev/null vote 1 1
+  started="$started $!"
+done
+
+flock -u 9
+for process in $started; do wait "$process"; done
+test "$(cat seen? | cut -d ' ' -f 3 | tr '\n' ,)" = 0,1,2,3,4,
+test "$("$PROGRAM" db show 1 2> /dev/null | cut -d ' ' -f 3)" = 5
