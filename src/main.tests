@@ -802,3 +802,16 @@ test "queries run beside a long one, but not past a vote that's waiting for it" 
     expect waiting[1].stdout() == story_1_with(501)
   })
 }
+
+test "a vote that's suspended as it waits doesn't stop the front page" with scenarios {
+  with_busy_store(() => {
+    vote = arrive("vote 1 1")
+    vote.signal(:stop)
+    top = arrive("top -n 1")
+    expect top.wait_for_exit(10s) == 0 and top.stdout() == story_1_with(500)
+
+    vote.signal(:cont)
+    expect vote.wait_for_exit(1m) == 0
+    expect run_command("db show 1").stdout == story_1_with(501)
+  })
+}
