@@ -725,7 +725,7 @@ test "a query doesn't overtake a vote that's waiting behind another query" with 
 }
 
 type Tenths = Int where 0 <= it <= 40
-type Mishap = nothing | killed
+type Mishap = nothing | killed | suspended
 data Caller { delay: Tenths, is_change: Bool, mishap: Mishap }
 type Callers = List<Caller> where it.size <= 10
 
@@ -735,40 +735,70 @@ data Promise { process: scenarios.HostProcess, output: Text, due: MonotonicTime 
 // How long the store may stand idle between one turn and the next.
 const handover_time = 50ms
 
+const longest_suspension_delay = 10s
+
+// The model of a queue. The store is busy until at least `busy_until`, and free by `free_at`.
+type Line {
+  busy_until: MonotonicTime,
+  free_at: MonotonicTime,
+  score: Int = 500,
+  promises: List<Promise> = [],
+}
+
+// A query has no points.
+fn Line.join(edit self, process: scenarios.HostProcess, points: Int?) {
+  @free_at = max(@free_at, Clock.monotonic()) + handover_time
+  if points is some(added) {
+    @busy_until = max(@busy_until, Clock.monotonic() - 100ms) + change_time
+    @free_at += change_time
+    @score += added
+  }
+
+  output = if points is none { story_1_with(@score) } else { "" }
+  @promises.push(Promise { process, output, due: @free_at })
+}
+
+fn Line.expect_promises_kept(edit self) {
+  for promise in @promises.take() {
+    expect promise.process.wait_for_exit(max(promise.due - Clock.monotonic(), 0s)) == 0
+    expect promise.process.stdout() == promise.output
+  }
+}
+
 test "commands take their turns in order of arrival, and wait just for those ahead" (
   callers: Callers,
 ) with scenarios {
   set_time_limit(120s)
   with_busy_store(() => {
-    var free_at = Clock.monotonic() + change_time, score = 500, promises = List<Promise>()
+    first_ends = Clock.monotonic() + change_time
+    var line = Line { busy_until: first_ends - 100ms, free_at: first_ends }
+    var suspended = List<(scenarios.HostProcess, Int?)>()
     for at, caller in callers {
       scenarios.wait(100ms * caller.delay)
 
       // Each vote is a bit of its own, so a score shows just which of them were made.
-      points = 1 << at
-      process = arrive(if caller.is_change { "vote 1 {points}" } else { "show 1" })
-      is_waiting = Clock.monotonic() + 1s < free_at
-      if is_waiting and caller.mishap is :killed {
-        process.signal(:kill)
-        continue
+      points: Int? = if caller.is_change { 1 << at } else { none }
+      process = arrive(if points is some(added) { "vote 1 {added}" } else { "show 1" })
+      is_waiting = Clock.monotonic() < line.busy_until
+      match caller.mishap {
+        :killed if is_waiting => process.signal(:kill)
+        :suspended if is_waiting => {
+          process.signal(:stop)
+          suspended.push((process, points))
+          line.free_at = max(line.free_at, Clock.monotonic() + longest_suspension_delay)
+        }
+        else => line.join(process, points)
       }
-
-      free_at = max(free_at, Clock.monotonic()) + handover_time
-      if caller.is_change {
-        free_at += change_time
-        score += points
-      }
-
-      output = if caller.is_change { "" } else { story_1_with(score) }
-      promises.push(Promise { process, output, due: free_at })
     }
 
-    for promise in promises {
-      expect promise.process.wait_for_exit(max(promise.due - Clock.monotonic(), 0s)) == 0
-      expect promise.process.stdout() == promise.output
+    line.expect_promises_kept()
+    for (process, points) in suspended {
+      process.signal(:cont)
+      line.join(process, points)
+      line.expect_promises_kept()
     }
 
-    expect run_command("db show 1").stdout == story_1_with(score)
+    expect run_command("db show 1").stdout == story_1_with(line.score)
   })
 }
 

@@ -1,5 +1,6 @@
 #!/bin/sh
-# Lines up real commands at a store that's in use, on the system's own locks and clock.
+# Lines up real commands at a store that's in use, on the system's own locks and clock. The first
+# is suspended as it waits, and some are killed.
 set -eu
 
 "$PROGRAM" db init
@@ -17,9 +18,13 @@ arrive() {
   sleep 0.1
 }
 
-trap 'exec 9<&-; wait' EXIT
 exec 9< db/pages
 flock 9
+arrive /dev/null vote 1 1000
+suspended=$!
+trap 'exec 9<&-; kill -CONT "$suspended" 2> /dev/null || true; wait' EXIT
+kill -STOP "$suspended"
+
 started=
 for round in 1 2 3 4 5; do
   arrive "seen$round" show 1
@@ -30,7 +35,13 @@ for round in 1 2 3 4 5; do
   started="$started $!"
 done
 
+score() { timeout 10 "$PROGRAM" db show 1 2> /dev/null | cut -d ' ' -f 3; }
+
 flock -u 9
+test "$(score)" = 5
 for process in $started; do wait "$process"; done
 test "$(cat seen? | cut -d ' ' -f 3 | tr '\n' ,)" = 0,1,2,3,4,
-test "$("$PROGRAM" db show 1 2> /dev/null | cut -d ' ' -f 3)" = 5
+
+kill -CONT "$suspended"
+wait "$suspended"
+test "$(score)" = 1005
