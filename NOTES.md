@@ -30,6 +30,8 @@ None.
     an exclusive flock on `pages`, once that file exists.
 15. No command is starved by later ones: neither a change nor a query waits much longer than those
     ahead of it take. Queries run side by side, and need no permission to write.
+16. A command that's suspended before its turn delays others by 10 seconds at most, and one that's
+    killed not at all.
 
 ## Other rules
 - A story has only a number, a publication time and a score, with no title or link. Nothing records
@@ -48,6 +50,7 @@ None.
 - A byte-order mark at the start of a batch is skipped. With nothing after it, it's a line that has
   no ending, and not empty input.
 - A query that meets a damaged page prints no stories. Queries that don't need that page still work.
+- Commands that have all waited for over six days go in any order among themselves.
 - The file of pages never shrinks. Spare pages are reused by later changes. It can't grow past
   2^32 pages (16 TiB).
 - DIR may be a link, and another store's folder may take its name at any time. A command that's
