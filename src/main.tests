@@ -573,6 +573,29 @@ test "a journal isn't used with pages that were restored from a backup" with sce
   })
 }
 
+test "another store's journal isn't believed beside a damaged header" with scenarios {
+  scenarios.run(main, autostart: false, () => {
+    for command in ["first init", "first add 1 1 10", "db init", "db add 2 2 20"] {
+      succeed(command)
+    }
+
+    set_disk_fault(:error_after(FailedSync.of_pages.good_syncs))
+    expect run_command("first vote 1 1").exit_code == 0
+    set_disk_fault(:ok)
+
+    foreign = read_file_bytes("first/journal") else panic("the vote left no journal")
+    var pages = read_file_bytes("db/pages") else panic("the store has no pages")
+    pages[100] ^= 1
+    write_file("db/journal", foreign)
+    write_file("db/pages", pages)
+    for command in ["db top", "db vote 2 1"] {
+      expect run_command(command)
+        == failure(4, "the journal and the file of pages don't belong together")
+      expect read_file_bytes("db/pages") == pages and read_file_bytes("db/journal") == foreign
+    }
+  })
+}
+
 test "a reader that goes away ends the tool with 141" with scenarios {
   with_store(() => {
     process = start_command("db top")
