@@ -441,6 +441,94 @@ test "whichever copy of the pages a journal is beside, it's finished or nothing 
   }
 }
 
+// What may be left of a page that was being written, or that has gone bad.
+type Harm = flipped_bit | new_then_old | old_then_new | garbled_end | zeroed | garbled
+
+fn Harm.applied(self, edit rng: random.Rng, before: [u8], after: [u8]) -> List<u8> {
+  // A header's words are all near its start.
+  at = rng.below(rng.choice([8, 200, page.size]) else panic("there's a choice"))
+  noise = List.filled_by(page.size, _ => u8(rng.below(256)))
+  match self {
+    :flipped_bit => concat([before[..at], [before[at] ^ 1], before[at + 1..]])
+    :new_then_old => concat([after[..at], before[at..]])
+    :old_then_new => concat([before[..at], after[at..]])
+    :garbled_end => concat([after[..max(at, 4)], noise[max(at, 4)..]])
+    :zeroed => List.filled(page.size, u8(0))
+    :garbled => noise
+  }
+}
+
+// Returns the journal as the version before this one wrote it, with nothing after its base.
+fn Version.older_journal(self) -> List<u8> {
+  var base = page.unseal(page.Pointer { page: 0 }, :journal_base, copy @journal[..page.size])
+  count = base.next()
+  words = [count].list() + List.filled_by(count, _ => base.next())
+  concat([page.seal(0, :journal_base, words), @journal[page.size..]])
+}
+
+// Returns whether a query and a change accept the journal. If so, they have to find the whole store
+// that it was written for, and if not, they mustn't touch anything.
+fn is_accepted(changed: Version, journal: [u8], file: [u8]) -> Bool {
+  Fs.files["db/pages"] = file
+  Fs.files["db/journal"] = journal
+  before = copy Fs.files
+  listed = everything() catch JournalError.foreign {
+    expect apply("db", [:vote(0, 1)]) fails JournalError.foreign
+    expect Fs.files == before
+    return false
+  }
+
+  expect listed == sort_whole_window(changed.stories, Window {}, changed.stories.size)
+  expect apply("db", []) is none
+  expect Fs.files["db/pages"] == changed.file()
+  true
+}
+
+test "however a header is damaged, a journal isn't used with another store or copy" (
+  seed: u32,
+  harm: Harm,
+) {
+  var rng = random.new(seed)
+  versions = history(edit rng)
+  io.remove("db/pages")
+
+  // This store has the same stories, with other scores.
+  others = history(edit rng)
+  for changed in versions {
+    for restored in versions + others {
+      var file = restored.file()
+      is_right_file = is_accepted(changed, changed.journal, file)
+      file[..page.size].copy_from(harm.applied(edit rng, restored.images[0], restored.images[0]))
+      expect is_accepted(changed, changed.journal, file) == is_right_file
+
+      // An older journal records less, so it needs the start of the header.
+      if file[4..16] == restored.images[0][4..16] {
+        expect is_accepted(changed, changed.older_journal(), file) == is_right_file
+      }
+    }
+  }
+}
+
+test "however a power cut tears the pages that a journal replaces, it mends them" (seed: u32) {
+  var rng = random.new(seed)
+  versions = history(edit rng)
+  for change in 1..versions.size {
+    (before, changed) = (versions[change - 1], versions[change])
+    for header_harm in Harm.all {
+      var file = changed.file()
+      for image in changed.journal[page.size..].chunks(page.size) {
+        number = page.number_of(image) else panic("the journal is sound")
+        harm = if number == 0 { header_harm } else { Harm.all[rng.below(Harm.all.size)] }
+        torn = harm.applied(edit rng, before.images[number], image)
+        file[number * page.size..(number + 1) * page.size].copy_from(torn)
+      }
+
+      expect is_accepted(changed, changed.journal, file)
+      expect is_accepted(changed, changed.older_journal(), file)
+    }
+  }
+}
+
 fn tags_and_checksums() -> List<Text> {
   Fs.files["db/pages"].chunks(4096)
     .map(image => { "{image[4..8].utf8_lossy()} {image.load_le32(0).hex(8)}" })
