@@ -32,6 +32,8 @@ None.
     ahead of it take. Queries run side by side, and need no permission to write.
 16. A command that's suspended before its turn delays others by 10 seconds at most, and one that's
     killed not at all.
+17. A command that refuses a journal alters no byte. A store's own journal mends a header that a power
+    cut tore, and another's is refused, apart from the cases under "Damage that isn't noticed".
 
 ## Other rules
 - A story has only a number, a publication time and a score, with no title or link. Nothing records

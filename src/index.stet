@@ -82,6 +82,8 @@ pub fn Index.roots(self) -> List<Int> {
   if @root is some(root) { [root.pointer.word(), root.level] } else { [0, 0] }
 }
 
+pub fn Index.top_page(self) -> PageNumber? { @root?.pointer.page }
+
 pub fn Index.flush(edit self, edit pager: Pager) {
   if edit @root is some(root) { root.pointer = @pages.flush(edit pager, root.pointer) }
 }

@@ -10,9 +10,14 @@ const max_base = page.max_words - 1
 pub type Images = Map<PageNumber, List<u8>>
 
 // `base` tells the file that the change was made for from any other copy. It points to that file's
-// header, and then to the pages that the change wrote straight to it. Only a pageful is saved, and
-// a journal from an earlier version has none.
-pub data Journal { base: List<Pointer> = [], images: Images = Map() }
+// header, and then to the pages that the change wrote straight to it. Only a pageful is saved.
+//
+// `top_pages` stand in for the header if it's unreadable. They point to what the file held, as the
+// journal was saved, at each page that the new roots lead to. A spare page wouldn't do, since a
+// power cut may take it back to what it held before a failed change wrote to it.
+//
+// A journal from an earlier version has no `top_pages`, and one from the first no `base` either.
+pub data Journal { base: List<Pointer> = [], top_pages: List<Pointer> = [], images: Images = Map() }
 
 pub table JournalError | message: Str {
   damaged              | "the journal is damaged"
@@ -37,7 +42,7 @@ fn decode(contents: [u8]) -> Journal? {
   for image in contents.chunks(page.size) {
     number = try page.number_of(image)
     if page.has_kind(image, :journal_base) {
-      journal.base = decode_base(image) catch _ { return none }
+      (journal.base, journal.top_pages) = decode_base(image) catch _ { return none }
     } else {
       journal.images[number] = image
       last = number
@@ -48,29 +53,56 @@ fn decode(contents: [u8]) -> Journal? {
   if last == 0 { journal } else { none }
 }
 
-fn decode_base(image: [u8]) -> List<Pointer> {
+fn decode_base(image: [u8]) -> (List<Pointer>, List<Pointer>) {
   var words = page.unseal(Pointer { page: 0 }, :journal_base, image)
+  base = next_pointers(edit words)
+
+  // An earlier version left zeros after the base, or filled the page with it.
+  (base, if base.size < max_base { next_pointers(edit words) } else { [] })
+}
+
+fn next_pointers(edit words: page.Words) -> List<Pointer> {
   List.filled_by(words.next_between(0, max_base), _ => words.next_pointer())
 }
 
 // The base has the header's number, so a version that knows of no base puts the header in its
 // place.
 fn Journal.encode(self) -> List<u8> {
-  base = @base.first_items(max_base)
-  var contents = page.seal(0, :journal_base, [base.size].list() + base.map(known => known.word()))
+  base = @base.first_items(max_base - 1 - @top_pages.size)
+  var contents = page.seal(0, :journal_base, counted_words(base) + counted_words(@top_pages))
   for _, image in @images { contents.extend(image) }
   contents
 }
 
+fn counted_words(pointers: [Pointer]) -> List<Int> {
+  [pointers.size].list() + pointers.map(pointer => pointer.word())
+}
+
 fn Journal.belongs_with(self, pages: io.File) -> Bool {
-  // Once the copy has reached the header, it's new or torn, and the base is out of date.
-  header = pointer_in(pages, 0) else return true
+  header =
+    pointer_in(pages, 0) else return (@base + @top_pages).all(known => @explains(pages, known))
+
+  // Once the copy has reached the header, the base is out of date.
   header == page.pointer_to(0, @images[0])
     or @base.all(known => pointer_in(pages, known.page) == known)
 }
 
+// Returns whether a page could be as it is if a power cut stopped this journal's copy.
+fn Journal.explains(self, pages: io.File, known: Pointer) -> Bool {
+  number = known.page
+  if @images.get(number) is some(image) {
+    found = pages.read_exact(number * page.size, page.size) else return false
+    return page.may_be_torn_between(found, known, page.pointer_to(number, image))
+  }
+
+  // A blank page is spare. The next change may have used it before the cut brought this journal
+  // back.
+  pointer_in(pages, number) == known
+    or known == page.pointer_to(number, page.seal(number, :spare_list, []))
+}
+
 // Returns none if the page is missing or damaged.
-fn pointer_in(pages: io.File, number: PageNumber) -> Pointer? {
+pub fn pointer_in(pages: io.File, number: PageNumber) -> Pointer? {
   image = try pages.read_exact(number * page.size, page.size)
   if page.number_of(image) == number { page.pointer_to(number, image) } else { none }
 }

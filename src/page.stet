@@ -85,6 +85,17 @@ pub fn pointer_to(number: PageNumber, image: [u8]) -> Pointer {
   Pointer { page: number, checksum: image.load_le32(0) }
 }
 
+// Returns false if an image is plainly some other version of its page than these two. A write that
+// tears leaves a checksum from one of them, or the contents of one, or no legible frame at all.
+pub fn may_be_torn_between(image: [u8], before: Pointer, after: Pointer) -> Bool {
+  require image.size == size
+
+  is_legible =
+    image.le_i64(number_at) == before.page and Kind.all.any(kind => has_kind(image, kind))
+  not is_legible
+    or [before, after].any(known => [image.load_le32(0), checksum(image)].has(known.checksum))
+}
+
 fn checksum(image: [u8]) -> u32 {
   require image.size == size
 

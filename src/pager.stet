@@ -212,8 +212,14 @@ pub fn Pager.write(edit self, number: PageNumber, kind: Kind, words: [Int]) -> i
 }
 
 // Makes every write durable, or none of them. If the disk fails once the journal is saved, the
-// change still stands, so that error is returned and not raised.
-pub fn Pager.commit(edit self, roots: [Int], format: Format = one_tree) -> io.Error? {
+// change still stands, so that error is returned and not raised. `tops` are the pages that the
+// roots point to.
+pub fn Pager.commit(
+  edit self,
+  roots: [Int],
+  format: Format = one_tree,
+  tops: [PageNumber] = [],
+) -> io.Error? {
   claim before journal.finish(_, _, _) { journal.save returned _ }
   claim if succeeds { journal.save returned _ }
   claim before journal.save(_, _) { (old @fresh).is_empty() or io.File.sync returned _ }
@@ -225,7 +231,8 @@ pub fn Pager.commit(edit self, roots: [Int], format: Format = one_tree) -> io.Er
   // The journal mustn't lead to a page that a power cut could still take away.
   if not @fresh.is_empty() { @file.sync() }
   @journaled[0] = seal_header(@page_count, @next_spare_list, roots, format)
-  journal.save(@folder, Journal { base: @base.values(), images: @journaled })
+  top_pages = tops.filter_map(number => journal.pointer_in(@file, number))
+  journal.save(@folder, Journal { base: @base.values(), top_pages, images: @journaled })
   journal.finish(@folder, @journaled, @file) catch cause { return cause }
   none
 }

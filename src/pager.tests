@@ -58,6 +58,7 @@ test "a transaction that isn't committed changes nothing, and its pages are cut 
 
 test "a power cut at any step leaves the old pages or the new ones" {
   start_with_two_pages()
+  Disk.garbles_torn_writes = each(false, true)
   Disk.power_loss_after = each(0..16)
   is_confirmed = {
     _ = add_one_and_append(30)
@@ -118,8 +119,36 @@ test "a journal is finished if its change wrote more new pages than a base lists
   expect stored_values() == [pages.size + 1, 30]
 }
 
+test "a journal is finished if an earlier version filled its first page with the base" {
+  leave_a_journal()
+  header = page.pointer_to(0, Fs.files["db/pages"][..page.size])
+  words = [page.max_words - 1].list() + List.filled(page.max_words - 1, header.word())
+  Fs.files["db/journal"][..page.size].copy_from(page.seal(0, :journal_base, words))
+  expect add_one_and_append(30) is none
+  expect stored_values() == [12, 78, 30]
+}
+
+test "a journal that a power cut brought back mends the header, though a spare page was reused" {
+  create("db", [0])
+  var (first, _) = open("db", :changing)
+  for number in List.filled_by(3, _ => first.allocate()) { first.release(number) }
+  FileControl.remove_in.answer_next(:failed(:other))
+  expect first.commit([0]) is not none
+  _ = take first
+  removed = Fs.files.swap_remove("db/journal") else panic("the journal was removed")
+
+  var (second, _) = open("db", :changing)
+  second.write(second.allocate(), :index, [99])
+  _ = take second
+  Fs.files["db/journal"] = removed
+  Fs.files["db/pages"][20] ^= 1
+  expect add_one_and_append(30) is none
+  expect stored_values() == [30]
+}
+
 test "a power cut in the change after an unfinished one loses neither" {
   leave_a_journal()
+  Disk.garbles_torn_writes = each(false, true)
   Disk.power_loss_after = each(0..24)
   _ = add_one_and_append(30) catch _ {}
   Disk.restart(each(0..8))

@@ -75,12 +75,14 @@ fn Store.commit(edit self) -> io.Error? {
   @hidden.flush(edit @pages)
   @index.flush(edit @pages)
 
+  tops = [@visible.root?.page, @hidden.root?.page, @index.top_page()].filter_map(number => number)
+
   // A version from before hiding can use the store just while nothing is hidden.
   roots = @visible.roots() + @index.roots()
   if @hidden.root is none {
-    @pages.commit(roots, pager.one_tree)
+    @pages.commit(roots, pager.one_tree, tops)
   } else {
-    @pages.commit(roots + @hidden.roots(), pager.two_trees)
+    @pages.commit(roots + @hidden.roots(), pager.two_trees, tops)
   }
 }
 
