@@ -1,6 +1,7 @@
 import io
 import random
 import system { FakeDisk }
+import tasks
 import ./helpers { random_stories, seconds_window, sort_whole_window, story_at }
 import ./journal { JournalError, Unconfirmed }
 import ./page { Damaged }
@@ -525,6 +526,54 @@ test "however a power cut tears the pages that a journal replaces, it mends them
 
       expect is_accepted(changed, changed.journal, file)
       expect is_accepted(changed, changed.older_journal(), file)
+    }
+  }
+}
+
+// Leaves a batch that rescored every story in the journal, and none of it in the file of pages.
+// Story N then has the score 1 - N, and every tenth one is hidden.
+fn leave_a_rescoring(count: Size) {
+  create("db", 3)
+  adds = List.filled_by(count, at => Change.add(story_at(at, at, -at)))
+  expect apply("db", adds + List.filled_by(count / 10, at => Change.hide(10 * at))) is none
+  before = copy Fs.files["db/pages"]
+  FileControl.remove_in.answer_next(:failed(:other))
+  expect apply("db", List.filled_by(count, at => Change.vote(at, 1))) is not none
+  Fs.files["db/pages"] = before
+}
+
+test "a small query beside a leftover journal takes a fraction of its size in memory" {
+  leave_a_rescoring(each(2000, 6000))
+  limits = tasks.Limits { memory: Fs.files["db/journal"].size / 8 }
+  for number in [0, 1, 999, 1990, 1999] {
+    visibility: Visibility = if number % 10 == 0 { :hidden } else { :visible }
+    window = seconds_window(number, 9999)
+    best = tasks.isolated(limits: limits, () => top("db", window, 1, visibility))
+    shown = tasks.isolated(limits: limits, () => look_up("db", number))
+    expect best.stories == [story_at(number, number, 1 - number)] and shown.stories == best.stories
+  }
+}
+
+test "whichever page of a journal is damaged or cut off, even a query that doesn't need it fails" (
+  seed: u32,
+) {
+  var rng = random.new(seed)
+  leave_a_rescoring(30)
+  whole = copy Fs.files["db/journal"]
+  for start in 0..whole.size by page.size {
+    at = start + rng.below(page.size)
+    flipped = concat([whole[..at], [whole[at] ^ 1], whole[at + 1..]])
+    for damaged in [
+      flipped,
+      copy whole[..start],
+      copy whole[..at],
+      concat([whole, whole[..=at % 99]]),
+    ] {
+      Fs.files["db/journal"] = damaged
+      before = copy Fs.files
+      expect top("db", Window {}, 1) fails JournalError.damaged
+      expect apply("db", []) fails JournalError.damaged
+      expect Fs.files == before
     }
   }
 }
