@@ -19,6 +19,21 @@ pub type Images = Map<PageNumber, List<u8>>
 // A journal from an earlier version has no `top_pages`, and one from the first no `base` either.
 pub data Journal { base: List<Pointer> = [], top_pages: List<Pointer> = [], images: Images = Map() }
 
+// A journal that an earlier run left. It may be as large as the store, so its images stay on disk.
+pub type Leftover {
+  file: io.File,
+  base: List<Pointer> = [],
+  top_pages: List<Pointer> = [],
+  places: Map<PageNumber, Place> = Map(),
+}
+
+// Where an image starts in a journal's file, and which image was found there.
+data Place { at: Int, pointer: Pointer }
+
+spec fn Place.had(self, image: [u8]) -> Bool {
+  image.size == page.size and page.pointer_to(@pointer.page, image) == @pointer
+}
+
 pub table JournalError | message: Str {
   damaged              | "the journal is damaged"
   foreign              | "the journal and the file of pages don't belong together"
@@ -27,30 +42,56 @@ pub table JournalError | message: Str {
 // A journal or a new store appeared, but the disk didn't confirm that it would last.
 pub data Unconfirmed { cause: io.Error }
 
-// Returns a change that wasn't finished, if there is one.
-pub fn read(folder: io.Folder, pages: io.File) -> Journal? {
-  claim if succeeds and result is none { io.Folder.read failed io.Error { reason: :missing, .. } }
+// Returns a change that wasn't finished, if there is one. Every page of its journal is checked.
+pub fn read(folder: io.Folder, pages: io.File) -> Leftover? {
+  claim if succeeds and result is none { io.Folder.open failed io.Error { reason: :missing, .. } }
 
-  contents = folder.read(file_name) catch io.Error { reason: :missing, .. } { return none }
-  journal = decode(contents) else fail JournalError.damaged
-  if not journal.belongs_with(pages) { fail JournalError.foreign }
-  journal
+  file = folder.open(file_name) catch io.Error { reason: :missing, .. } { return none }
+  leftover = scan(file) else fail JournalError.damaged
+  if not leftover.belongs_with(pages) { fail JournalError.foreign }
+  leftover
 }
 
-fn decode(contents: [u8]) -> Journal? {
-  var journal = Journal {}, last: PageNumber? = none
-  for image in contents.chunks(page.size) {
+fn scan(take file: io.File) -> Leftover? {
+  var leftover = Leftover { file }, last: PageNumber? = none
+  for at in 0..leftover.file.size() by page.size {
+    image = try leftover.file.read_exact(at, page.size)
     number = try page.number_of(image)
     if page.has_kind(image, :journal_base) {
-      (journal.base, journal.top_pages) = decode_base(image) catch _ { return none }
+      (leftover.base, leftover.top_pages) = decode_base(image) catch _ { return none }
     } else {
-      journal.images[number] = image
+      leftover.places[number] = Place { at, pointer: page.pointer_to(number, image) }
       last = number
     }
   }
 
   // A crash can't cut a journal short, so one with no header at its end has been damaged.
-  if last == 0 { journal } else { none }
+  if last == 0 { leftover } else { none }
+}
+
+// Returns a page's new image, or none if the journal doesn't replace that page.
+pub fn Leftover.image(self, number: PageNumber) -> List<u8>? { @image_at(try @places.get(number)) }
+
+fn Leftover.image_at(self, place: Place) -> List<u8> {
+  claim if succeeds { place.had(result) }
+
+  image = @file.read_exact(place.at, page.size) else fail JournalError.damaged
+  number = page.number_of(image) else fail JournalError.damaged
+  if page.pointer_to(number, image) != place.pointer { fail JournalError.damaged }
+  image
+}
+
+fn Leftover.load(self) -> Journal {
+  claim if succeeds {
+    every number: PageNumber {
+      result.images.has(number) == @places.has(number)
+        and if @places.has(number) { @places[number].had(result.images[number]) }
+    }
+  }
+
+  var images: Images = Map()
+  for number, place in @places { images[number] = @image_at(place) }
+  Journal { base: @base, top_pages: @top_pages, images }
 }
 
 fn decode_base(image: [u8]) -> (List<Pointer>, List<Pointer>) {
@@ -78,21 +119,20 @@ fn counted_words(pointers: [Pointer]) -> List<Int> {
   [pointers.size].list() + pointers.map(pointer => pointer.word())
 }
 
-fn Journal.belongs_with(self, pages: io.File) -> Bool {
+fn Leftover.belongs_with(self, pages: io.File) -> Bool {
   header =
     pointer_in(pages, 0) else return (@base + @top_pages).all(known => @explains(pages, known))
 
   // Once the copy has reached the header, the base is out of date.
-  header == page.pointer_to(0, @images[0])
-    or @base.all(known => pointer_in(pages, known.page) == known)
+  header == @places[0].pointer or @base.all(known => pointer_in(pages, known.page) == known)
 }
 
 // Returns whether a page could be as it is if a power cut stopped this journal's copy.
-fn Journal.explains(self, pages: io.File, known: Pointer) -> Bool {
+fn Leftover.explains(self, pages: io.File, known: Pointer) -> Bool {
   number = known.page
-  if @images.get(number) is some(image) {
+  if @places.get(number) is some(place) {
     found = pages.read_exact(number * page.size, page.size) else return false
-    return page.may_be_torn_between(found, known, page.pointer_to(number, image))
+    return page.may_be_torn_between(found, known, place.pointer)
   }
 
   // A blank page is spare. The next change may have used it before the cut brought this journal
@@ -147,11 +187,15 @@ pub fn finish(folder: io.Folder, images: Images, pages: io.File) {
 pub fn recover(folder: io.Folder, pages: io.File) {
   claim before finish(_, _, _) { save returned _ }
   claim if succeeds {
-    read returned none
-      or any read(_, _) returned some(found) { finish(images: found.images) returned _ }
+    read returned none or any read(_, _) returned some(found) {
+      any Leftover.load(leftover) returned loaded {
+        leftover.places == found.places and finish(images: loaded.images) returned _
+      }
+    }
   }
 
-  journal = read(folder, pages) else return
+  leftover = read(folder, pages) else return
+  journal = leftover.load()
 
   // The run that left the journal may have died before the disk confirmed it.
   save(folder, journal) catch Unconfirmed(unconfirmed) { fail unconfirmed.cause }

@@ -227,7 +227,6 @@ claim never uses files except [
   io.Folder.open_or_create,
   io.Folder.lock,
   io.Folder.exists,
-  io.Folder.read,
   io.Folder.save,
   io.Folder.save_new,
   io.Folder.remove,

@@ -25,7 +25,8 @@ pub type Refusal = no_store | store_exists | unknown_format(Int)
 pub type Pager {
   folder: io.Folder,
   file: io.File,
-  journaled: journal.Images,  // These take the place of what the file has.
+  leftover: journal.Leftover?,  // Its pages take the place of what the file has.
+  journaled: journal.Images = Map(),  // So do these, which this transaction wrote.
   base: Map<PageNumber, Pointer> = Map(),  // the old header, and the fresh pages as written
   fresh: Set<PageNumber> = Set(),  // the pages that this transaction allocated
   reusable: List<PageNumber> = [],  // spare pages that the last commit doesn't use either
@@ -80,8 +81,8 @@ pub fn open(path: Path, access: Access) -> (Pager, Words) {
   if access is :changing { journal.recover(folder, file) }
 
   // A reader writes nothing, so it reads an unfinished change from the journal itself.
-  journaled = (journal.read(folder, file) else Journal {}).images
-  var pager = Pager { folder, file, journaled }
+  leftover = journal.read(folder, file)
+  var pager = Pager { folder, file, leftover }
   var header = pager.read(Pointer { page: 0 }, :header)
   pager.base[0] = header.pointer()
   version = header.next()
@@ -131,6 +132,10 @@ pub fn Pager.read(edit self, pointer: Pointer, kind: Kind) -> Words {
   @pages_read += 1
   number = pointer.page
   if @journaled.get(number) is some(image) { return page.unseal(pointer, kind, image) }
+  if @leftover is some(leftover) and leftover.image(number) is some(image) {
+    return page.unseal(pointer, kind, image)
+  }
+
   image = @file.read_exact(number * page.size, page.size)
     else fail Damaged { page: number, problem: :cut_short }
   page.unseal(pointer, kind, image)
