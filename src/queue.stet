@@ -7,7 +7,6 @@
 // the clock. A waiter keeps marking the present period and the next, and only looks at the present.
 import io
 import system
-import tasks
 
 pub type Access = reading | changing
 
@@ -92,7 +91,7 @@ pub fn take_turn(folder: io.Folder, file: io.File, access: Access) {
       has_said = true
     }
 
-    if tasks.sleep(pause_after(waited)) is not :woke { fail file.error(:canceled) }
+    if Timer.sleep(pause_after(waited)) is not :woke { fail file.error(:canceled) }
     present = period_of(now())
     if present > period {
       waiter.put_marks(folder, present)
