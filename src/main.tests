@@ -1,4 +1,5 @@
 // These tests run the real main on a simulated machine, whose clock starts on 2027-03-01 at 09:00.
+import file_details
 import server/scenarios {
   CommandResult, check_all_or_nothing, check_concurrent, read_file_bytes, run_command,
   set_disk_fault, start_command, write_file,
@@ -866,5 +867,31 @@ test "a vote that's suspended as it waits doesn't stop the front page" with scen
     vote.signal(:cont)
     expect vote.wait_for_exit(1m) == 0
     expect run_command("db show 1").stdout == story_1_with(501)
+  })
+}
+
+test "a query waits its turn, and reads a journal, without permission to write" with scenarios {
+  with_store(() => {
+    set_disk_fault(:error_after(FailedSync.of_pages.good_syncs))
+    expect run_command("db vote 1 1").exit_code == 0
+    set_disk_fault(:ok)
+    show = scenarios.main_host()
+      .run_function(
+        () => {
+          pages = io.open_to_write("db/pages")
+          pages.lock()
+          for name in ["pages", "journal"] { file_details.chmod("db/{name}", 0o444) }
+          file_details.chmod("db", 0o555)
+          waiting = arrive("show 1")
+          expect waiting.wait_for_exit(7s) is none
+          pages.unlock()
+          waiting
+        } catch cause {
+          panic("{cause}")
+        }
+      )
+
+    expect show.wait_for_exit(handover_time) == 0 and show.stdout() == story_1_with(501)
+    expect run_command("db vote 1 1").exit_code == 3
   })
 }
