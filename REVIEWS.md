@@ -1,4 +1,5 @@
 # Reviews
+Since these reviews, bug 1 and gaps 2, 7, 8 and 9 have been mended, and the owner has settled gap 4.
 
 ## 2027-01-07, at 8035d2d (after `put`)
 **No bug found.**
