@@ -59,6 +59,40 @@ test "a window is the last hour, day or any other span" with scenarios {
   })
 }
 
+test "times are kept to the microsecond in any zone, and scores have 64 bits" with scenarios {
+  scenarios.run(main, autostart: false, () => {
+    succeed("db init --per-page 3")
+    batch = """
+      \u{feff}add 1 2027-01-07T07:30:00Z 9223372036854775807
+      add 2 2027-01-07T10:00:00+01:30 20
+      add 3 2027-01-07T08:59:59.9999999Z 20
+      add 4 2027-01-07T09:00:00Z 99
+      add 5 2027-01-07T07:29:59Z 50
+      add 6 1799308800 -9223372036854775808
+      add 7 2027-01-07T08:10:00Z 70
+      hide 7
+
+      """
+    expect run_command("db apply", input: batch) == CommandResult {}
+    expect run_command("db vote 1 1") == failure(1, "story 1's score wouldn't fit in 64 bits")
+
+    end = "--before 2027-01-07T09:00:00Z"
+    expect run_command("db top --last 90m {end}").stdout == """
+      1 2027-01-07T07:30:00Z 9223372036854775807
+      2 2027-01-07T08:30:00Z 20
+      3 2027-01-07T08:59:59.999999Z 20
+      6 2027-01-07T08:00:00Z -9223372036854775808
+
+      """
+    expect listed("--from 2027-01-07T09:00:00Z {end}") == ""
+    backward = run_command("db top --from 2027-01-07T09:00:01Z {end}")
+    expect backward.exit_code == 2 and backward.stdout == ""
+    expect backward.stderr.contains("--from is later than --before")
+    expect run_command("db check").stdout
+      == "stories: 7\nlevels: 2\ntree pages: 3\nindex pages: 3\nspare pages: 0\nhidden stories: 1\n"
+  })
+}
+
 test "the last hour includes this instant, and the one an hour ago" {
   now = Moment.from_seconds(5000)
   window = Top { last: 1h, from: none, before: none, hidden: false }.window(now)
@@ -501,6 +535,13 @@ test "a damaged journal is reported even if the header is damaged too" with scen
     for command in ["db vote 1 1", "db top"] {
       expect run_command(command) == failure(4, "the journal is damaged")
     }
+  })
+}
+
+test "init is refused beside a journal, whatever it holds" with scenarios {
+  scenarios.run(main, autostart: false, () => {
+    write_file("db/journal", "left behind\n")
+    expect run_command("db init") == failure(1, "db already has a store")
   })
 }
 
