@@ -27,8 +27,19 @@ pub data Refused { position: Int, reason: Reason }
 pub data Answer { stories: List<Story>, visibility: Visibility, pages_read: Int }
 
 // Hidden stories have a tree of their own, so that no query has to read past those that it doesn't
-// list. Nothing else says which stories are hidden. The index has the numbers of both trees.
-type Store { pages: Pager, visible: Tree, hidden: Tree, index: Index }
+// list. Nothing else says which stories are hidden.
+data Trees { visible: Tree, hidden: Tree }
+
+// Claims name the two trees themselves, so that they catch a slip here.
+fn Trees.of(self, visibility: Visibility) -> edit Tree {
+  match visibility {
+    :visible => @visible
+    :hidden => @hidden
+  }
+}
+
+// The index has the numbers of both trees.
+type Store { pages: Pager, trees: Trees, index: Index }
 
 data Found { story: Story, visibility: Visibility }
 
@@ -38,7 +49,7 @@ fn open(folder: Path, access: Access) -> Store {
   numbers = Index.open(edit roots, visible.capacity)
   has_hidden = pages.format == pager.two_trees
   hidden = if has_hidden { Tree.open(edit roots) } else { Tree.new(visible.capacity) }
-  Store { pages, visible, hidden, index: numbers }
+  Store { pages, trees: Trees { visible, hidden }, index: numbers }
 }
 
 pub fn create(folder: Path, capacity: Capacity) {
@@ -62,7 +73,7 @@ pub fn apply(folder: Path, changes: [Change]) -> io.Error? {
 
   // An out-of-date header may only show in this tree, which most changes have no other need to
   // read.
-  store.hidden.check_top_page(edit store.pages)
+  store.trees.hidden.check_top_page(edit store.pages)
   for position, change in changes {
     store.make(change) catch Reason(reason) { fail Refused { position, reason } }
   }
@@ -71,18 +82,20 @@ pub fn apply(folder: Path, changes: [Change]) -> io.Error? {
 }
 
 fn Store.commit(edit self) -> io.Error? {
-  @visible.flush(edit @pages)
-  @hidden.flush(edit @pages)
+  @trees.visible.flush(edit @pages)
+  @trees.hidden.flush(edit @pages)
   @index.flush(edit @pages)
 
-  tops = [@visible.root?.page, @hidden.root?.page, @index.top_page()].filter_map(number => number)
+  tops = [@trees.visible.root?.page, @trees.hidden.root?.page, @index.top_page()].filter_map(
+    number => number
+  )
 
   // A version from before hiding can use the store just while nothing is hidden.
-  roots = @visible.roots() + @index.roots()
-  if @hidden.root is none {
+  roots = @trees.visible.roots() + @index.roots()
+  if @trees.hidden.root is none {
     @pages.commit(roots, pager.one_tree, tops)
   } else {
-    @pages.commit(roots + @hidden.roots(), pager.two_trees, tops)
+    @pages.commit(roots + @trees.hidden.roots(), pager.two_trees, tops)
   }
 }
 
@@ -137,8 +150,8 @@ fn Store.make(edit self, change: Change) {
   claim every story: Story {
     if succeeds {
       (to_visible, to_hidden) = (
-        @visible.copies(story) - (old @visible).copies(story),
-        @hidden.copies(story) - (old @hidden).copies(story),
+        @trees.visible.copies(story) - (old @trees.visible).copies(story),
+        @trees.hidden.copies(story) - (old @trees.hidden).copies(story),
       )
 
       if change is :add(added) | :put(added) and Index.find(number: added.number) returned none {
@@ -164,16 +177,16 @@ fn Store.make(edit self, change: Change) {
   // No change alters a story that it doesn't name.
   claim every story: Story {
     if succeeds and story.number != change.number() {
-      @visible.copies(story) == (old @visible).copies(story)
-        and @hidden.copies(story) == (old @hidden).copies(story)
+      @trees.visible.copies(story) == (old @trees.visible).copies(story)
+        and @trees.hidden.copies(story) == (old @trees.hidden).copies(story)
     }
   }
 
   // Hiding and unhiding lose no story, and change no time or score.
   claim every story: Story {
     if succeeds and change is :hide(_) | :unhide(_) {
-      @visible.copies(story) + @hidden.copies(story)
-        == (old @visible).copies(story) + (old @hidden).copies(story)
+      @trees.visible.copies(story) + @trees.hidden.copies(story)
+        == (old @trees.visible).copies(story) + (old @trees.hidden).copies(story)
     }
   }
 
@@ -181,7 +194,9 @@ fn Store.make(edit self, change: Change) {
   claim every story: Story {
     if succeeds and change is not :unhide(_) {
       every Store.find_at(_, _) returned found {
-        if found.visibility is :hidden { @visible.copies(story) == (old @visible).copies(story) }
+        if found.visibility is :hidden {
+          @trees.visible.copies(story) == (old @trees.visible).copies(story)
+        }
       }
     }
   }
@@ -191,8 +206,8 @@ fn Store.make(edit self, change: Change) {
     if succeeds and change is :put(given) {
       every Store.find_at(_, _) returned found {
         if found.story == given {
-          @visible.copies(story) == (old @visible).copies(story)
-            and @hidden.copies(story) == (old @hidden).copies(story)
+          @trees.visible.copies(story) == (old @trees.visible).copies(story)
+            and @trees.hidden.copies(story) == (old @trees.hidden).copies(story)
         }
       }
     }
@@ -222,27 +237,12 @@ fn Store.make(edit self, change: Change) {
       score = found.story.score.checked_add(points) else fail Reason.score_overflows(number)
       @rescore(found, score)
     }
-    :hide(number) => {
-      found = @find(number)
-      if found.visibility is :visible {
-        @visible.remove(edit @pages, found.story)
-        @hidden.add(edit @pages, found.story)
-      }
-    }
-    :unhide(number) => {
-      found = @find(number)
-      if found.visibility is :hidden {
-        @hidden.remove(edit @pages, found.story)
-        @visible.add(edit @pages, found.story)
-      }
-    }
+    :hide(number) => @set_visibility(number, :hidden)
+    :unhide(number) => @set_visibility(number, :visible)
     :remove(number) => {
       found = @find(number)
       @index.remove(edit @pages, number)
-      match found.visibility {
-        :visible => @visible.remove(edit @pages, found.story)
-        :hidden => @hidden.remove(edit @pages, found.story)
-      }
+      @trees.of(found.visibility).remove(edit @pages, found.story)
     }
   }
 }
@@ -272,7 +272,7 @@ spec fn Found.gain(self, change: Change, story: Story, side: Visibility) -> Int 
 
 fn Store.add(edit self, story: Story) {
   @index.add(edit @pages, story.key())
-  @visible.add(edit @pages, story)
+  @trees.visible.add(edit @pages, story)
 }
 
 // The story stays in the tree that it was found in, since only `unhide` may bring one back.
@@ -281,16 +281,20 @@ fn Store.replace(edit self, found: Found, story: Story) {
 
   @index.remove(edit @pages, story.number)
   @index.add(edit @pages, story.key())
-  edit tree = if found.visibility is :hidden { @hidden } else { @visible }
+  edit tree = @trees.of(found.visibility)
   tree.remove(edit @pages, found.story)
   tree.add(edit @pages, story)
 }
 
 fn Store.rescore(edit self, found: Found, score: Int) {
-  match found.visibility {
-    :visible => @visible.rescore(edit @pages, found.story, score)
-    :hidden => @hidden.rescore(edit @pages, found.story, score)
-  }
+  @trees.of(found.visibility).rescore(edit @pages, found.story, score)
+}
+
+fn Store.set_visibility(edit self, number: Number, visibility: Visibility) {
+  found = @find(number)
+  if found.visibility == visibility { return }
+  @trees.of(found.visibility).remove(edit @pages, found.story)
+  @trees.of(visibility).add(edit @pages, found.story)
 }
 
 fn Store.find(edit self, number: Number) -> Found {
@@ -302,8 +306,11 @@ fn Store.find(edit self, number: Number) -> Found {
 
 // The visible tree comes first, so that hidden stories cost the others no reads.
 fn Store.find_at(edit self, key: Key) -> Found {
-  if @visible.find(edit @pages, key) is some(story) { return Found { story, visibility: :visible } }
-  story = @hidden.find(edit @pages, key) else fail Disagreement { number: key.number }
+  if @trees.visible.find(edit @pages, key) is some(story) {
+    return Found { story, visibility: :visible }
+  }
+
+  story = @trees.hidden.find(edit @pages, key) else fail Disagreement { number: key.number }
   Found { story, visibility: :hidden }
 }
 
@@ -318,12 +325,13 @@ pub fn top(folder: Path, window: Window, limit: Size, visibility: Visibility = :
   // A query only searches the tree that it was asked for.
   claim before query.top(_, searched, _, _) {
     any open(_, _) returned opened {
-      searched == if visibility is :hidden { opened.hidden.root } else { opened.visible.root }
+      searched
+        == if visibility is :hidden { opened.trees.hidden.root } else { opened.trees.visible.root }
     }
   }
 
   var store = open(folder, :reading)
-  root = if visibility is :hidden { store.hidden.root } else { store.visible.root }
+  root = store.trees.of(visibility).root
   stories = query.top(edit store.pages, root, window, limit)
   Answer { stories, visibility, pages_read: store.pages.pages_read }
 }
@@ -340,5 +348,5 @@ pub fn look_up(folder: Path, number: Number) -> Answer {
 
 pub fn check(folder: Path) -> Summary {
   var store = open(folder, :reading)
-  audit.check(edit store.pages, store.visible, store.hidden, edit store.index)
+  audit.check(edit store.pages, store.trees.visible, store.trees.hidden, edit store.index)
 }
