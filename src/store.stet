@@ -1,4 +1,6 @@
 // The engine's calls. Each one opens the store in a folder, takes its turn, and closes it again.
+part store_model
+
 import io
 import ./audit { Disagreement, Summary }
 import ./index { Index }
@@ -100,8 +102,28 @@ fn Store.commit(edit self) -> io.Error? {
 }
 
 fn Store.make(edit self, change: Change) {
-  // A story is only added if the index lacks its number, and it then goes into both. Any other
-  // story that goes into a tree has just left the other, or replaces one with its number.
+  // The trees: each gains and loses just what the change calls for. store_model.stet says what
+  // that is, and proves the rules that follow, such as that no other story is altered.
+  claim every story: Story {
+    if succeeds {
+      to_visible = @trees.visible.copies(story) - (old @trees.visible).copies(story)
+      to_hidden = @trees.hidden.copies(story) - (old @trees.hidden).copies(story)
+      if change is :add(added) | :put(added) and Index.find(number: added.number) returned none {
+        Store.find_at never called and to_visible == Int(story == added) and to_hidden == 0
+      } else {
+        Store.find_at.calls.size == 1
+          and any Store.find_at(_, key) returned found {
+            key.number == change.number()
+              and found.is_target_of(change)
+              and to_visible == found.gain(change, story, :visible)
+              and to_hidden == found.gain(change, story, :hidden)
+          }
+      }
+    }
+  }
+
+  // Even partway through, a story only goes into a tree if the index lacks its number, or it has
+  // just left the other tree, or it replaces one with its number.
   claim before Tree.add(_, _, story) {
     if change is :hide(_) | :unhide(_) {
       Tree.remove(story: story) returned _
@@ -112,25 +134,8 @@ fn Store.make(edit self, change: Change) {
     }
   }
 
-  claim if succeeds and change is :add(story) {
-    any Index.add(_, _, key) returned _ { key == story.key() }
-  }
-
-  // A put leaves the index with the story's time.
-  claim if succeeds and change is :put(story) {
-    Index.add(key: story.key()) returned _
-      or (Index.remove never called
-        and any Store.find_at(_, _) returned found { found.story.key() == story.key() })
-  }
-
-  // A number only goes into the index if it wasn't found there, or has just left.
-  claim before Index.add(_, _, key) {
-    Index.add never called
-      and (Index.find(number: key.number) returned none
-        or Index.remove(number: key.number) returned _)
-  }
-
-  // A new score goes to the story that was named, and a vote adds to the score that it has now.
+  // These two don't use `Found.gain`, so they catch a slip that it shares with the code. A story is
+  // rescored as the change says, and no vote, score or removal is skipped or made twice.
   claim before Tree.rescore(_, _, story, score) {
     any Store.find_at(_, key) returned found {
       found.story == story and key.number == change.number() and match change {
@@ -146,71 +151,28 @@ fn Store.make(edit self, change: Change) {
     Tree.add.calls.size + Tree.rescore.calls.size + Tree.remove.calls.size == 1
   }
 
-  // Each tree gains and loses just what the change calls for.
-  claim every story: Story {
-    if succeeds {
-      (to_visible, to_hidden) = (
-        @trees.visible.copies(story) - (old @trees.visible).copies(story),
-        @trees.hidden.copies(story) - (old @trees.hidden).copies(story),
-      )
-
-      if change is :add(added) | :put(added) and Index.find(number: added.number) returned none {
-        to_visible == Int(story == added) and to_hidden == 0
-      } else {
-        change is not :add(_)
-          and any Store.find_at(_, key) returned found {
-            key.number == change.number()
-              and to_visible == found.gain(change, story, :visible)
-              and to_hidden == found.gain(change, story, :hidden)
-          }
-      }
+  // The index: it gets the time of a story that's added or put, and loses a number that's removed.
+  claim if succeeds {
+    match change {
+      :add(story) => Index.add(key: story.key()) returned _
+      :put(story) => Index.add(key: story.key()) returned _
+        or (Index.remove never called
+          and any Store.find_at(_, _) returned found { found.story.key() == story.key() })
+      :remove(named) => Index.remove(number: named) returned _
+      else => true
     }
   }
 
-  // A number leaves the index just when it's removed, or for a put to give it a new time.
+  // A number only goes into the index if it wasn't found there, or has just left.
+  claim before Index.add(_, _, key) {
+    Index.add never called
+      and (Index.find(number: key.number) returned none
+        or Index.remove(number: key.number) returned _)
+  }
+
+  // A number only leaves the index when it's removed, or for a put to give it a new time.
   claim before Index.remove(_, _, number) {
     change == :remove(number) or (change is :put(story) and story.number == number)
-  }
-
-  claim if succeeds and change is :remove(named) { Index.remove(number: named) returned _ }
-
-  // No change alters a story that it doesn't name.
-  claim every story: Story {
-    if succeeds and story.number != change.number() {
-      @trees.visible.copies(story) == (old @trees.visible).copies(story)
-        and @trees.hidden.copies(story) == (old @trees.hidden).copies(story)
-    }
-  }
-
-  // Hiding and unhiding lose no story, and change no time or score.
-  claim every story: Story {
-    if succeeds and change is :hide(_) | :unhide(_) {
-      @trees.visible.copies(story) + @trees.hidden.copies(story)
-        == (old @trees.visible).copies(story) + (old @trees.hidden).copies(story)
-    }
-  }
-
-  // No change to a hidden story but `unhide` puts anything on the front page.
-  claim every story: Story {
-    if succeeds and change is not :unhide(_) {
-      every Store.find_at(_, _) returned found {
-        if found.visibility is :hidden {
-          @trees.visible.copies(story) == (old @trees.visible).copies(story)
-        }
-      }
-    }
-  }
-
-  // A put of what the store already has alters no story, so sending it again is harmless.
-  claim every story: Story {
-    if succeeds and change is :put(given) {
-      every Store.find_at(_, _) returned found {
-        if found.story == given {
-          @trees.visible.copies(story) == (old @trees.visible).copies(story)
-            and @trees.hidden.copies(story) == (old @trees.hidden).copies(story)
-        }
-      }
-    }
   }
 
   match change {
@@ -245,29 +207,6 @@ fn Store.make(edit self, change: Change) {
       @trees.of(found.visibility).remove(edit @pages, found.story)
     }
   }
-}
-
-spec fn Change.number(self) -> Number {
-  match self {
-    :add(story) | :put(story) => story.number
-    :set_score(number, _) | :vote(number, _) => number
-    :hide(number) | :unhide(number) | :remove(number) => number
-  }
-}
-
-// Returns how many copies of a story one tree should gain from a change to the one that was found.
-spec fn Found.gain(self, change: Change, story: Story, side: Visibility) -> Int {
-  is_in_place = story.key() == @story.key() and side == @visibility
-  is_there_after = match change {
-    :put(given) => story == given and side == @visibility
-    :set_score(_, score) => is_in_place and story.score == score
-    :vote(_, points) => is_in_place and story.score == @story.score + points
-    :hide(_) => story == @story and side is :hidden
-    :unhide(_) => story == @story and side is :visible
-    :add(_) | :remove(_) => false
-  }
-
-  Int(is_there_after) - Int(story == @story and side == @visibility)
 }
 
 fn Store.add(edit self, story: Story) {
