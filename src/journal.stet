@@ -1,29 +1,40 @@
 // The journal holds the new images of the pages that a change overwrites, with the header last.
 // It's saved atomically, so the change is made at the instant that the journal appears. From then
 // on, copying it into the file of pages can be cut short and repeated any number of times.
+//
+// Its first page records its *origin*, as two lists that each follow their count. It's always saved
+// in the full layout, but a journal in any of these three may be waiting beside a store:
+// - *full*: the base, and then the top pages.
+// - *base only*: the base, and then zeros, which read as no top pages. The base may fill the page.
+// - *bare*: no such page, so its origin is empty, and it's believed beside any file.
+//
+// Versions that wrote the last two can finish a full journal. One doesn't look past the base. The
+// other takes the first page for the header, whose number it has, until the real one replaces it.
 import io
 import ./page { PageNumber, Pointer }
 
 pub const file_name = "journal"
-const max_base = page.max_words - 1
+
+// How many pointers fit in the first page, beside one count or two.
+const base_only_room = page.max_words - 1
+const full_room = page.max_words - 2
 
 pub type Images = Map<PageNumber, List<u8>>
 
-// `base` tells the file that the change was made for from any other copy. It points to that file's
-// header, and then to the pages that the change wrote straight to it. Only a pageful is saved.
+// What tells the file of pages that a change was made for from any other copy.
+//
+// `base` points to that file's header, and then to the pages that the change wrote straight to it.
+// Only those that fit beside the top pages are saved.
 //
 // `top_pages` stand in for the header if it's unreadable. They point to what the file held, as the
 // journal was saved, at each page that the new roots lead to. A spare page wouldn't do, since a
 // power cut may take it back to what it held before a failed change wrote to it.
-//
-// A journal from an earlier version has no `top_pages`, and one from the first no `base` either.
-pub data Journal { base: List<Pointer> = [], top_pages: List<Pointer> = [], images: Images = Map() }
+pub data Origin { base: List<Pointer> = [], top_pages: List<Pointer> = [] }
 
 // A journal that an earlier run left. It may be as large as the store, so its images stay on disk.
 pub type Leftover {
   file: io.File,
-  base: List<Pointer> = [],
-  top_pages: List<Pointer> = [],
+  origin: Origin = Origin {},
   places: Map<PageNumber, Place> = Map(),
 }
 
@@ -58,7 +69,7 @@ fn scan(take file: io.File) -> Leftover? {
     image = try leftover.file.read_exact(at, page.size)
     number = try page.number_of(image)
     if page.has_kind(image, :journal_base) {
-      (leftover.base, leftover.top_pages) = decode_base(image) catch _ { return none }
+      leftover.origin = Origin.decode(image) catch _ { return none }
     } else {
       leftover.places[number] = Place { at, pointer: page.pointer_to(number, image) }
       last = number
@@ -81,37 +92,36 @@ fn Leftover.image_at(self, place: Place) -> List<u8> {
   image
 }
 
-fn Leftover.load(self) -> Journal {
+fn Leftover.load(self) -> Images {
   claim if succeeds {
     every number: PageNumber {
-      result.images.has(number) == @places.has(number)
-        and if @places.has(number) { @places[number].had(result.images[number]) }
+      result.has(number) == @places.has(number)
+        and if @places.has(number) { @places[number].had(result[number]) }
     }
   }
 
   var images: Images = Map()
   for number, place in @places { images[number] = @image_at(place) }
-  Journal { base: @base, top_pages: @top_pages, images }
+  images
 }
 
-fn decode_base(image: [u8]) -> (List<Pointer>, List<Pointer>) {
+fn Origin.decode(image: [u8]) -> Origin {
   var words = page.unseal(Pointer { page: 0 }, :journal_base, image)
   base = next_pointers(edit words)
-
-  // An earlier version left zeros after the base, or filled the page with it.
-  (base, if base.size < max_base { next_pointers(edit words) } else { [] })
+  Origin {
+    base,
+    top_pages: if base.size < base_only_room { next_pointers(edit words) } else { [] },
+  }
 }
 
 fn next_pointers(edit words: page.Words) -> List<Pointer> {
-  List.filled_by(words.next_between(0, max_base), _ => words.next_pointer())
+  List.filled_by(words.next_between(0, base_only_room), _ => words.next_pointer())
 }
 
-// The base has the header's number, so a version that knows of no base puts the header in its
-// place.
-fn Journal.encode(self) -> List<u8> {
-  base = @base.first_items(max_base - 1 - @top_pages.size)
-  var contents = page.seal(0, :journal_base, counted_words(base) + counted_words(@top_pages))
-  for _, image in @images { contents.extend(image) }
+fn encode(origin: Origin, images: Images) -> List<u8> {
+  base = origin.base.first_items(full_room - origin.top_pages.size)
+  var contents = page.seal(0, :journal_base, counted_words(base) + counted_words(origin.top_pages))
+  for _, image in images { contents.extend(image) }
   contents
 }
 
@@ -120,11 +130,11 @@ fn counted_words(pointers: [Pointer]) -> List<Int> {
 }
 
 fn Leftover.belongs_with(self, pages: io.File) -> Bool {
-  header =
-    pointer_in(pages, 0) else return (@base + @top_pages).all(known => @explains(pages, known))
+  header = pointer_in(pages, 0)
+    else return (@origin.base + @origin.top_pages).all(known => @explains(pages, known))
 
   // Once the copy has reached the header, the base is out of date.
-  header == @places[0].pointer or @base.all(known => pointer_in(pages, known.page) == known)
+  header == @places[0].pointer or @origin.base.all(known => pointer_in(pages, known.page) == known)
 }
 
 // Returns whether a page could be as it is if a power cut stopped this journal's copy.
@@ -148,14 +158,14 @@ pub fn pointer_in(pages: io.File, number: PageNumber) -> Pointer? {
 }
 
 // Makes the change. If this fails with an io.Error, the change wasn't made.
-pub fn save(folder: io.Folder, journal: Journal) {
+pub fn save(folder: io.Folder, origin: Origin, images: Images) {
   claim if succeeds {
     any io.Folder.save(_, name, _, _, is_durable) returned _ { name == file_name and is_durable }
   }
 
   // A journal that appeared has to stay. If it were removed, a power cut could bring it back after
   // a later change had reused the spare pages that it points to.
-  folder.save(file_name, journal.encode()) catch cause { fail_save(folder, file_name, cause) }
+  folder.save(file_name, encode(origin, images)) catch cause { fail_save(folder, file_name, cause) }
 }
 
 // Passes on a save's error, or fails with Unconfirmed if its file may have appeared all the same.
@@ -189,15 +199,15 @@ pub fn recover(folder: io.Folder, pages: io.File) {
   claim if succeeds {
     read returned none or any read(_, _) returned some(found) {
       any Leftover.load(leftover) returned loaded {
-        leftover.places == found.places and finish(images: loaded.images) returned _
+        leftover.places == found.places and finish(images: loaded) returned _
       }
     }
   }
 
   leftover = read(folder, pages) else return
-  journal = leftover.load()
+  images = leftover.load()
 
   // The run that left the journal may have died before the disk confirmed it.
-  save(folder, journal) catch Unconfirmed(unconfirmed) { fail unconfirmed.cause }
-  finish(folder, journal.images, pages)
+  save(folder, leftover.origin, images) catch Unconfirmed(unconfirmed) { fail unconfirmed.cause }
+  finish(folder, images, pages)
 }

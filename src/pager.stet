@@ -5,7 +5,7 @@
 // A page that the last commit doesn't use is written straight to the file, since nothing leads to
 // it yet. Every other write waits in memory, and goes through the journal.
 import io
-import ./journal { Journal }
+import ./journal { Origin }
 import ./page { Damaged, Kind, PageNumber, Pointer, Words }
 import ./queue { Access }
 
@@ -227,7 +227,7 @@ pub fn Pager.commit(
 ) -> io.Error? {
   claim before journal.finish(_, _, _) { journal.save returned _ }
   claim if succeeds { journal.save returned _ }
-  claim before journal.save(_, _) { (old @fresh).is_empty() or io.File.sync returned _ }
+  claim before journal.save(_, _, _) { (old @fresh).is_empty() or io.File.sync returned _ }
   claim before Pager.write(_, _, _, _) { io.File.sync never called }
 
   @write_spare_lists()
@@ -237,7 +237,7 @@ pub fn Pager.commit(
   if not @fresh.is_empty() { @file.sync() }
   @journaled[0] = seal_header(@page_count, @next_spare_list, roots, format)
   top_pages = tops.filter_map(number => journal.pointer_in(@file, number))
-  journal.save(@folder, Journal { base: @base.values(), top_pages, images: @journaled })
+  journal.save(@folder, Origin { base: @base.values(), top_pages }, @journaled)
   journal.finish(@folder, @journaled, @file) catch cause { return cause }
   none
 }

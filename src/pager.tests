@@ -81,7 +81,7 @@ fn leave_a_journal() {
   var (pager, _) = open("db", :changing)
   pager.write(2, :index, [77])
   pager.journaled[0] = seal_header(pager.page_count, no_list, [2, 1, 2])
-  journal.save(pager.folder, Journal { base: pager.base.values(), images: pager.journaled })
+  journal.save(pager.folder, Origin { base: pager.base.values() }, pager.journaled)
 }
 
 test "a reader sees an unfinished change, and the next writer finishes it" {
@@ -91,7 +91,7 @@ test "a reader sees an unfinished change, and the next writer finishes it" {
   expect stored_values() == [12, 78, 30] and not Fs.files.has("db/journal")
 }
 
-test "a journal from before there were bases is still finished" {
+test "a journal in the bare layout is finished" {
   leave_a_journal()
   Fs.files["db/journal"].remove_range(0, page.size)
   expect stored_values() == [11, 77]
@@ -113,13 +113,13 @@ test "a journal is finished if its change wrote more new pages than a base lists
   pages = List.filled_by(page.max_words + 1, _ => pager.allocate())
   for number in pages { pager.write(number, :index, [number]) }
   pager.journaled[0] = seal_header(pager.page_count, no_list, [1, pages.size])
-  journal.save(pager.folder, Journal { base: pager.base.values(), images: pager.journaled })
+  journal.save(pager.folder, Origin { base: pager.base.values() }, pager.journaled)
   _ = take pager
   expect add_one_and_append(30) is none
   expect stored_values() == [pages.size + 1, 30]
 }
 
-test "a journal is finished if an earlier version filled its first page with the base" {
+test "a journal in the base-only layout is finished, even if the base fills its page" {
   leave_a_journal()
   header = page.pointer_to(0, Fs.files["db/pages"][..page.size])
   words = [page.max_words - 1].list() + List.filled(page.max_words - 1, header.word())

@@ -459,8 +459,8 @@ fn Harm.applied(self, edit rng: random.Rng, before: [u8], after: [u8]) -> List<u
   }
 }
 
-// Returns the journal as the version before this one wrote it, with nothing after its base.
-fn Version.older_journal(self) -> List<u8> {
+// Returns the journal in the base-only layout, which has no top pages.
+fn Version.base_only_journal(self) -> List<u8> {
   var base = page.unseal(page.Pointer { page: 0 }, :journal_base, copy @journal[..page.size])
   count = base.next()
   words = [count].list() + List.filled_by(count, _ => base.next())
@@ -502,9 +502,9 @@ test "however a header is damaged, a journal isn't used with another store or co
       file[..page.size].copy_from(harm.applied(edit rng, restored.images[0], restored.images[0]))
       expect is_accepted(changed, changed.journal, file) == is_right_file
 
-      // An older journal records less, so it needs the start of the header.
+      // With no top pages to go by, the header's kind and number have to be legible.
       if file[4..16] == restored.images[0][4..16] {
-        expect is_accepted(changed, changed.older_journal(), file) == is_right_file
+        expect is_accepted(changed, changed.base_only_journal(), file) == is_right_file
       }
     }
   }
@@ -525,7 +525,7 @@ test "however a power cut tears the pages that a journal replaces, it mends them
       }
 
       expect is_accepted(changed, changed.journal, file)
-      expect is_accepted(changed, changed.older_journal(), file)
+      expect is_accepted(changed, changed.base_only_journal(), file)
     }
   }
 }
