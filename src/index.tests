@@ -1,17 +1,34 @@
 import random
 import system { FakeDisk }
 import ./helpers { second }
+import ./pager { in_transaction }
 
 with Fs, Disk, FileInfo, FileControl = FakeDisk.new()
 
 fn key_for(number: Number) -> Key { Key { published: second(500 - number % 1000), number } }
 
+// An empty index is stored in the same way whatever its capacity.
+fn create() { pager.create("db", Index.new(3).roots()) }
+
+fn change_index<E>(capacity: Capacity, work: fn(edit Index, edit Pager) fails E) {
+  in_transaction((edit pages, edit roots) => {
+    var index = Index.open(edit roots, capacity)
+    work(edit index, edit pages)
+    index.flush(edit pages)
+    index.roots()
+  })
+}
+
 fn add_all(capacity: Capacity, numbers: [Number]) {
-  var (pages, roots) = pager.open("db", :changing)
-  var index = Index.open(edit roots, capacity)
-  for number in numbers { index.add(edit pages, key_for(number)) }
-  index.flush(edit pages)
-  expect pages.commit(index.roots()) is none
+  change_index(capacity, (edit index, edit pages) => {
+    for number in numbers { index.add(edit pages, key_for(number)) }
+  })
+}
+
+fn remove_all(numbers: [Number]) {
+  change_index(3, (edit index, edit pages) => {
+    for number in numbers { index.remove(edit pages, number) }
+  })
 }
 
 fn find_all(capacity: Capacity, numbers: [Number]) -> List<Key> {
@@ -27,7 +44,7 @@ test "just the numbers that were added are found" (seed: u32, count: u8) {
   candidates = List.filled_by(300, at => Number(at)) + [Number(Int.max_value())]
   var added = rng.sample(candidates, count)
   rng.shuffle(edit added)
-  pager.create("db", Index.new(3).roots())
+  create()
   for batch in added.chunks(50) { add_all(3, batch) }
   expect find_all(3, candidates) == added.sorted().map(number => key_for(number))
 }
@@ -35,18 +52,10 @@ test "just the numbers that were added are found" (seed: u32, count: u8) {
 test "rising numbers fill their pages, and falling ones fill half" {
   is_rising = each(true, false)
   numbers = List.filled_by(10 * max_entries, at => Number(if is_rising { at } else { 9999 - at }))
-  pager.create("db", Index.new(max_stories).roots())
+  create()
   add_all(max_stories, numbers)
   expect find_all(max_stories, numbers).size == numbers.size
   expect page_count() == if is_rising { 12 } else { 21 }
-}
-
-fn remove_all(numbers: [Number]) {
-  var (pages, roots) = pager.open("db", :changing)
-  var index = Index.open(edit roots, 3)
-  for number in numbers { index.remove(edit pages, number) }
-  index.flush(edit pages)
-  expect pages.commit(index.roots()) is none
 }
 
 // The index has to have just these numbers, in no more pages and levels than they call for.
@@ -68,7 +77,7 @@ fn expect_only(numbers: [Number]) {
 test "numbers come and go in any order, and the pages stay half full" (seed: u32) {
   var rng = random.new(seed), present = List<Number>()
   candidates = List.filled_by(150, at => Number(at)) + [Number(Int.max_value())]
-  pager.create("db", Index.new(3).roots())
+  create()
   for _ in 0..4 {
     absent = candidates.filter(number => not present.has(number))
     var added = rng.sample(absent, rng.below(absent.size + 1))
@@ -86,7 +95,7 @@ test "numbers come and go in any order, and the pages stay half full" (seed: u32
 test "an index can be emptied from either end" {
   // Three levels hold 125 numbers, so the rest are under a chain of pages with one entry each.
   var numbers = List.filled_by(each(126, 127), at => Number(at))
-  pager.create("db", Index.new(3).roots())
+  create()
   add_all(3, numbers)
   if each(true, false) { numbers.reverse() }
   while numbers.pop() is some(number) {
@@ -97,12 +106,13 @@ test "an index can be emptied from either end" {
 
 // Stores an index whose top page leads to two leaves, for the numbers below 10 and from 10 up.
 fn forge(lower: [Int], upper: [Int]) {
-  pager.create("db", Index.new(3).roots())
-  var (pages, _) = pager.open("db", :changing)
-  first = pages.write(pages.allocate(), :index, lower)
-  last = pages.write(pages.allocate(), :index, upper)
-  top = pages.write(pages.allocate(), :index, [1, 2, 0, first.word(), 10, last.word()])
-  expect pages.commit([top.word(), 1]) is none
+  create()
+  in_transaction((edit pages, edit _) => {
+    first = pages.write(pages.allocate(), :index, lower)
+    last = pages.write(pages.allocate(), :index, upper)
+    top = pages.write(pages.allocate(), :index, [1, 2, 0, first.word(), 10, last.word()])
+    [top.word(), 1]
+  })
 }
 
 fn leaf(numbers: [Int]) -> List<Int> {

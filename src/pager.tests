@@ -4,6 +4,13 @@ import tasks
 
 with Fs, Disk, FileInfo, FileControl = FakeDisk.new()
 
+// Makes a change to the store "db". `work` reads the old roots, and returns the new ones.
+pub fn in_transaction<E>(work: fn(edit Pager, edit Words) -> List<Int> fails E) {
+  var (pager, roots) = open("db", :changing)
+  changed = work(edit pager, edit roots)
+  expect pager.commit(changed) is none
+}
+
 // These tests keep one number in each page. The roots are a count, and then the pages.
 fn add_one_and_append(value: Int) -> io.Error? {
   var (pager, roots) = open("db", :changing)

@@ -1,19 +1,9 @@
 import random
 import system { FakeDisk }
 import ./helpers { random_stories, second, seconds_window, sort_whole_window, story_at }
-import ./node { Capacity }
-import ./tree { Tree }
+import ./tree { Tree, plant }
 
 with Fs, Disk, FileInfo, FileControl = FakeDisk.new()
-
-fn plant(capacity: Capacity, stories: [Story]) {
-  pager.create("db", Tree.new(capacity).roots())
-  var (pages, roots) = pager.open("db", :changing)
-  var planted = Tree.open(edit roots)
-  for story in stories { planted.add(edit pages, story) }
-  planted.flush(edit pages)
-  expect pages.commit(planted.roots()) is none
-}
 
 // Returns the answer, and how many of the tree's pages it took.
 fn ask(window: Window, limit: Size) -> (List<Story>, Int) {

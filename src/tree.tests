@@ -1,21 +1,29 @@
 import random
 import system { FakeDisk }
 import ./helpers { random_stories, story_at }
+import ./pager { in_transaction }
 
 with Fs, Disk, FileInfo, FileControl = FakeDisk.new()
 
 fn create(capacity: Capacity) { pager.create("db", Tree.new(capacity).roots()) }
 
-fn in_transaction<E>(work: fn(edit Tree, edit Pager) fails E) {
-  var (pages, roots) = pager.open("db", :changing)
-  var tree = Tree.open(edit roots)
-  work(edit tree, edit pages)
-  tree.flush(edit pages)
-  expect pages.commit(tree.roots()) is none
+fn change_tree<E>(work: fn(edit Tree, edit Pager) fails E) {
+  in_transaction((edit pages, edit roots) => {
+    var tree = Tree.open(edit roots)
+    work(edit tree, edit pages)
+    tree.flush(edit pages)
+    tree.roots()
+  })
 }
 
 fn add_all(stories: [Story]) {
-  in_transaction((edit tree, edit pages) => for story in stories { tree.add(edit pages, story) })
+  change_tree((edit tree, edit pages) => for story in stories { tree.add(edit pages, story) })
+}
+
+// Creates the store "db", with a tree of these stories and nothing else.
+pub fn plant(capacity: Capacity, stories: [Story]) {
+  create(capacity)
+  add_all(stories)
 }
 
 // What the file holds. `levels` has the stories' numbers, page by page, for each depth.
@@ -68,8 +76,7 @@ fn walk(
 }
 
 test "a better story takes a place in the top page, and pushes the weakest down" {
-  create(3)
-  add_all([story_at(1, 10, 5), story_at(2, 20, 7), story_at(3, 30, 6)])
+  plant(3, [story_at(1, 10, 5), story_at(2, 20, 7), story_at(3, 30, 6)])
   expect layout().levels == [[[2, 3, 1]]]
   add_all([story_at(4, 40, 9)])
   expect layout().levels == [[[4, 2, 3]], [[1]]]
@@ -86,8 +93,7 @@ test "every story that's added is held once, below all that outrank it" (seed: u
 }
 
 test "a page that a lost write left out of date is noticed" {
-  create(3)
-  add_all([story_at(1, 10, 5)])
+  plant(3, [story_at(1, 10, 5)])
   stale = copy Fs.files["db/pages"][page.size..]
   add_all([story_at(2, 10, 1)])
   Fs.files["db/pages"][page.size..].copy_from(stale)
@@ -96,7 +102,7 @@ test "a page that a lost write left out of date is noticed" {
 }
 
 fn rescore(story: Story, score: Int) {
-  in_transaction((edit tree, edit pages) => {
+  change_tree((edit tree, edit pages) => {
     found = tree.find(edit pages, story.key()) else panic("the story is lost")
     tree.rescore(edit pages, found, score)
   })
@@ -104,8 +110,7 @@ fn rescore(story: Story, score: Int) {
 
 // Stories 1 to 4 have the scores 90 down to 60.
 fn start_with_four() {
-  create(3)
-  add_all(List.filled_by(4, at => story_at(at + 1, at + 1, 90 - 10 * at)))
+  plant(3, List.filled_by(4, at => story_at(at + 1, at + 1, 90 - 10 * at)))
   expect layout().levels == [[[1, 2, 3]], [[4]]]
 }
 
@@ -143,7 +148,7 @@ test "a vote that moves a story within its page writes just that page and those 
 
 test "a story that isn't there isn't found" {
   start_with_four()
-  in_transaction((edit tree, edit pages) => {
+  change_tree((edit tree, edit pages) => {
     expect tree.find(edit pages, story_at(9, each(0, 4, 99), 0).key()) is none
   })
 }
@@ -151,10 +156,9 @@ test "a story that isn't there isn't found" {
 test "the rules hold while scores change" (seed: u32, count: u8) {
   var rng = random.new(seed)
   var stories = random_stories(edit rng, Int(count) + 1)
-  create(3)
-  add_all(stories)
+  plant(3, stories)
   for _ in 0..4 {
-    in_transaction(
+    change_tree(
       (edit tree, edit pages) => for _ in 0..rng.between(1, 100) {
         edit story = stories[rng.below(stories.size)]
         expect tree.find(edit pages, story.key()) == story
@@ -176,8 +180,7 @@ table Arrival  | time_step: Int {
 test "the tree stays shallow, however the stories arrive" {
   (arrival, score_step) = (each(Arrival.all), each(1, 0, -1))
   stories = List.filled_by(700, at => story_at(at, at * arrival.time_step, at * score_step))
-  create(3)
-  add_all(stories)
+  plant(3, stories)
   found = layout()
   expect found.stories == stories
   expect found.levels.size <= 7  // With no rebuilding, there would be 234 levels.
@@ -200,7 +203,7 @@ test "a lopsided branch is rebuilt in other pages, and its old ones are left as 
 }
 
 fn remove_all(stories: [Story]) {
-  in_transaction((edit tree, edit pages) => for story in stories { tree.remove(edit pages, story) })
+  change_tree((edit tree, edit pages) => for story in stories { tree.remove(edit pages, story) })
 }
 
 test "the best story below fills a removed one's gap, and an emptied tree can be used again" {
@@ -216,8 +219,7 @@ test "the best story below fills a removed one's gap, and an emptied tree can be
 test "the rules hold while stories leave and return" (seed: u32, count: u8) {
   var rng = random.new(seed)
   stories = random_stories(edit rng, count)
-  create(3)
-  add_all(stories)
+  plant(3, stories)
   var leaving = rng.sample(stories, rng.below(stories.size + 1))
   rng.shuffle(edit leaving)
   remove_all(leaving)
@@ -230,8 +232,7 @@ type Departure = oldest | newest | best | weakest | scattered
 
 test "the tree gets shallower, however the stories leave" {
   var stories = List.filled_by(700, at => story_at(at, at, at * 37 % 101))
-  create(3)
-  add_all(stories)
+  plant(3, stories)
   departure = each(Departure.all)
   stories.sort_by_int(story => match departure {
     :oldest => story.number
