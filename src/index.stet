@@ -4,7 +4,7 @@
 import ./cache { Cache, Paged }
 import ./node { Capacity, max_stories }
 import ./page { Damaged, PageNumber, Pointer, Words }
-import ./pager { Pager }
+import ./pager { Pager, Root }
 import ./story { Key, Number }
 
 const max_entries = (page.max_words - 2) / 2
@@ -77,12 +77,11 @@ pub fn Index.open(edit roots: Words, capacity: Capacity) -> Index {
   index
 }
 
-// Returns the words that `open` reads.
-pub fn Index.roots(self) -> List<Int> {
-  if @root is some(root) { [root.pointer.word(), root.level] } else { [0, 0] }
+// Its words are those that `open` reads.
+pub fn Index.to_root(self) -> Root {
+  root = @root else return Root { words: [0, 0], top_page: none }
+  Root { words: [root.pointer.word(), root.level], top_page: root.pointer.page }
 }
-
-pub fn Index.top_page(self) -> PageNumber? { @root?.pointer.page }
 
 pub fn Index.flush(edit self, edit pager: Pager) {
   if edit @root is some(root) { root.pointer = @pages.flush(edit pager, root.pointer) }

@@ -1,21 +1,21 @@
 import random
 import system { FakeDisk }
 import ./helpers { second }
-import ./pager { in_transaction }
+import ./pager { in_transaction, only }
 
 with Fs, Disk, FileInfo, FileControl = FakeDisk.new()
 
 fn key_for(number: Number) -> Key { Key { published: second(500 - number % 1000), number } }
 
 // An empty index is stored in the same way whatever its capacity.
-fn create() { pager.create("db", Index.new(3).roots()) }
+fn create() { pager.create("db", only(Index.new(3).to_root())) }
 
 fn change_index<E>(capacity: Capacity, work: fn(edit Index, edit Pager) fails E) {
   in_transaction((edit pages, edit roots) => {
     var index = Index.open(edit roots, capacity)
     work(edit index, edit pages)
     index.flush(edit pages)
-    index.roots()
+    index.to_root()
   })
 }
 
@@ -111,7 +111,7 @@ fn forge(lower: [Int], upper: [Int]) {
     first = pages.write(pages.allocate(), :index, lower)
     last = pages.write(pages.allocate(), :index, upper)
     top = pages.write(pages.allocate(), :index, [1, 2, 0, first.word(), 10, last.word()])
-    [top.word(), 1]
+    Root { words: [top.word(), 1], top_page: top.page }
   })
 }
 

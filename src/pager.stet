@@ -1,6 +1,6 @@
 // One transaction on a store's file of pages. Page 0 is the header, which says how many pages there
-// are and where the spare ones are listed. It ends with the *roots*: words of the caller's that
-// lead to all the pages in use.
+// are and where the spare ones are listed. It ends with the *roots*, which lead to all the pages in
+// use.
 //
 // A page that the last commit doesn't use is written straight to the file, since nothing leads to
 // it yet. Every other write waits in memory, and goes through the journal.
@@ -13,7 +13,7 @@ import ./queue { Access }
 // Format 3 is format 2 with the roots of a second tree, for the hidden stories.
 pub type Format = Int where 1 <= it <= 3
 
-pub const one_tree: Format = 2
+const one_tree: Format = 2
 pub const two_trees: Format = 3
 
 const file_name = "pages"
@@ -21,6 +21,26 @@ const max_listed = page.max_words - 2
 const no_list = Pointer { page: 0 }
 
 pub type Refusal = no_store | store_exists | unknown_format(Int)
+
+// How the header leads to a tree or the index: the words that its module reads back, and the page
+// that they point to, unless it's empty.
+pub data Root { words: List<Int>, top_page: PageNumber? }
+
+pub data Roots { visible: Root, hidden: Root, index: Root }
+
+// A version from before hiding can use the store just while nothing is hidden.
+fn Roots.format(self) -> Format {
+  if @hidden.top_page is none { one_tree } else { two_trees }
+}
+
+fn Roots.words(self) -> List<Int> {
+  words = @visible.words + @index.words
+  if @format() == two_trees { words + @hidden.words } else { words }
+}
+
+fn Roots.top_pages(self) -> List<PageNumber> {
+  [@visible.top_page, @hidden.top_page, @index.top_page].filter_map(number => number)
+}
 
 pub type Pager {
   folder: io.Folder,
@@ -38,18 +58,13 @@ pub type Pager {
   pub readonly pages_read: Int = 0,
 }
 
-fn seal_header(
-  page_count: PageNumber,
-  spare_list: Pointer,
-  roots: [Int],
-  format: Format = one_tree,
-) -> List<u8> {
-  var words: List<Int> = [format, page_count, spare_list.word()]
-  words.extend(roots)
+fn seal_header(page_count: PageNumber, spare_list: Pointer, roots: Roots) -> List<u8> {
+  var words: List<Int> = [roots.format(), page_count, spare_list.word()]
+  words.extend(roots.words())
   page.seal(0, :header, words)
 }
 
-pub fn create(path: Path, roots: [Int]) {
+pub fn create(path: Path, roots: Roots) {
   // A store is never created beside a journal.
   claim before io.Folder.save_new(_, _, _) {
     any io.Folder.exists(_, name) returned false { name == journal.file_name }
@@ -64,7 +79,7 @@ pub fn create(path: Path, roots: [Int]) {
   folder.save_new(file_name, header) catch cause { journal.fail_save(folder, file_name, cause) }
 }
 
-// Waits for its turn, and returns the pager and the roots. Readers share a turn.
+// Waits for its turn, and returns the pager and the roots' words. Readers share a turn.
 pub fn open(path: Path, access: Access) -> (Pager, Words) {
   // No page is read before the file is locked. A writer has it to itself, and doesn't build on an
   // unfinished change.
@@ -217,14 +232,8 @@ pub fn Pager.write(edit self, number: PageNumber, kind: Kind, words: [Int]) -> i
 }
 
 // Makes every write durable, or none of them. If the disk fails once the journal is saved, the
-// change still stands, so that error is returned and not raised. `tops` are the pages that the
-// roots point to.
-pub fn Pager.commit(
-  edit self,
-  roots: [Int],
-  format: Format = one_tree,
-  tops: [PageNumber] = [],
-) -> io.Error? {
+// change still stands, so that error is returned and not raised.
+pub fn Pager.commit(edit self, roots: Roots) -> io.Error? {
   claim before journal.finish(_, _, _) { journal.save returned _ }
   claim if succeeds { journal.save returned _ }
   claim before journal.save(_, _, _) { (old @fresh).is_empty() or io.File.sync returned _ }
@@ -235,8 +244,8 @@ pub fn Pager.commit(
 
   // The journal mustn't lead to a page that a power cut could still take away.
   if not @fresh.is_empty() { @file.sync() }
-  @journaled[0] = seal_header(@page_count, @next_spare_list, roots, format)
-  top_pages = tops.filter_map(number => journal.pointer_in(@file, number))
+  @journaled[0] = seal_header(@page_count, @next_spare_list, roots)
+  top_pages = roots.top_pages().filter_map(number => journal.pointer_in(@file, number))
   journal.save(@folder, Origin { base: @base.values(), top_pages }, @journaled)
   journal.finish(@folder, @journaled, @file) catch cause { return cause }
   none

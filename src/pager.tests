@@ -4,14 +4,24 @@ import tasks
 
 with Fs, Disk, FileInfo, FileControl = FakeDisk.new()
 
-// Makes a change to the store "db". `work` reads the old roots, and returns the new ones.
-pub fn in_transaction<E>(work: fn(edit Pager, edit Words) -> List<Int> fails E) {
+// Returns the roots of a store that holds just one thing, whose words come first in the header.
+pub fn only(root: Root) -> Roots {
+  nothing = Root { words: [], top_page: none }
+  Roots { visible: root, hidden: nothing, index: nothing }
+}
+
+// Makes a change to such a store, "db". `work` reads the old root, and returns the new one.
+pub fn in_transaction<E>(work: fn(edit Pager, edit Words) -> Root fails E) {
   var (pager, roots) = open("db", :changing)
-  changed = work(edit pager, edit roots)
-  expect pager.commit(changed) is none
+  root = work(edit pager, edit roots)
+  expect pager.commit(only(root)) is none
 }
 
 // These tests keep one number in each page. The roots are a count, and then the pages.
+fn listing(pages: [Int]) -> Roots {
+  only(Root { words: [pages.size].list() + pages, top_page: none })
+}
+
 fn add_one_and_append(value: Int) -> io.Error? {
   var (pager, roots) = open("db", :changing)
   var pages = List.filled_by(roots.next(), _ => Int(roots.next_page()))
@@ -23,7 +33,7 @@ fn add_one_and_append(value: Int) -> io.Error? {
   added = pager.allocate()
   pager.write(added, :index, [value])
   pages.push(added)
-  pager.commit([pages.size].list() + pages)
+  pager.commit(listing(pages))
 }
 
 fn stored_values() -> List<Int> {
@@ -35,7 +45,7 @@ fn stored_values() -> List<Int> {
 }
 
 fn start_with_two_pages() {
-  create("db", [0])
+  create("db", listing([]))
   for value in [10, 20] { expect add_one_and_append(value) is none }
 }
 
@@ -48,7 +58,7 @@ test "a commit is read back, and leaves no journal" {
 test "a store has to be created, and only once" {
   expect stored_values() fails Refusal.no_store
   start_with_two_pages()
-  expect create("db", [0]) fails Refusal.store_exists
+  expect create("db", listing([])) fails Refusal.store_exists
   expect stored_values() == [11, 20]
 }
 
@@ -87,7 +97,7 @@ fn leave_a_journal() {
   start_with_two_pages()
   var (pager, _) = open("db", :changing)
   pager.write(2, :index, [77])
-  pager.journaled[0] = seal_header(pager.page_count, no_list, [2, 1, 2])
+  pager.journaled[0] = seal_header(pager.page_count, no_list, listing([1, 2]))
   journal.save(pager.folder, Origin { base: pager.base.values() }, pager.journaled)
 }
 
@@ -115,11 +125,11 @@ test "a journal is finished if its copy tore the header" {
 }
 
 test "a journal is finished if its change wrote more new pages than a base lists" {
-  create("db", [0])
+  create("db", listing([]))
   var (pager, _) = open("db", :changing)
   pages = List.filled_by(page.max_words + 1, _ => pager.allocate())
   for number in pages { pager.write(number, :index, [number]) }
-  pager.journaled[0] = seal_header(pager.page_count, no_list, [1, pages.size])
+  pager.journaled[0] = seal_header(pager.page_count, no_list, listing([pages.size]))
   journal.save(pager.folder, Origin { base: pager.base.values() }, pager.journaled)
   _ = take pager
   expect add_one_and_append(30) is none
@@ -136,11 +146,11 @@ test "a journal in the base-only layout is finished, even if the base fills its 
 }
 
 test "a journal that a power cut brought back mends the header, though a spare page was reused" {
-  create("db", [0])
+  create("db", listing([]))
   var (first, _) = open("db", :changing)
   for number in List.filled_by(3, _ => first.allocate()) { first.release(number) }
   FileControl.remove_in.answer_next(:failed(:other))
-  expect first.commit([0]) is not none
+  expect first.commit(listing([])) is not none
   _ = take first
   removed = Fs.files.swap_remove("db/journal") else panic("the journal was removed")
 
@@ -176,18 +186,18 @@ test "a store isn't created beside a journal that was left behind" {
   leave_a_journal()
   io.remove("db/pages")
   before = copy Fs.files
-  expect create("db", [0]) fails Refusal.store_exists
+  expect create("db", listing([])) fails Refusal.store_exists
   expect Fs.files == before
 }
 
 test "a change leaves alone the journal of a store that takes its folder's name" {
   leave_a_journal()
   io.rename("db", "next")
-  create("db", [0])
+  create("db", listing([]))
   var (pager, _) = open("db", :changing)
   io.rename("db", "previous")
   io.rename("next", "db")
-  expect pager.commit([0]) is none
+  expect pager.commit(listing([])) is none
   _ = take pager
   expect stored_values() == [11, 77]
 }
@@ -225,7 +235,7 @@ test "a file that's cut short, or from another version, is refused" {
 fn move_every_page() -> io.Error? {
   var (pager, roots) = open("db", :changing)
   pages = List.filled_by(roots.next(), _ => roots.next_page())
-  var moved: List<Int> = [pages.size]
+  var moved = List<Int>()
   for number in pages {
     var words = pager.read(Pointer { page: number }, :index)
     pager.release(number)
@@ -235,7 +245,7 @@ fn move_every_page() -> io.Error? {
     moved.push(spare)
   }
 
-  pager.commit(moved)
+  pager.commit(listing(moved))
 }
 
 fn spare_and_total() -> (List<PageNumber>, Int) {
@@ -266,8 +276,8 @@ test "a list of spare pages that a lost write left out of date isn't used" {
 }
 
 test "a chain of spare pages that leads back to itself is reported" {
-  create("db", [0])
-  header = seal_header(2, Pointer { page: 1 }, [0])
+  create("db", listing([]))
+  header = seal_header(2, Pointer { page: 1 }, listing([]))
   Fs.files["db/pages"] = header + page.seal(1, :spare_list, [1, 0])
   expect spare_and_total() fails Damaged { page: 1, problem: :malformed }
 }
@@ -284,11 +294,11 @@ test "a power cut while pages are reused loses no value and no page" {
 }
 
 test "more spare pages than one list holds are all kept, and all reused" {
-  create("db", [0])
+  create("db", listing([]))
   count = each(max_listed + 1, max_listed + 2, 2 * max_listed + 5)
   var (first, _) = open("db", :changing)
   for number in List.filled_by(count, _ => first.allocate()) { first.release(number) }
-  expect first.commit([0]) is none
+  expect first.commit(listing([])) is none
   _ = take first
   expect spare_and_total() == (List.filled_by(count, at => PageNumber(at + 1)), count + 1)
 

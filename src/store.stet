@@ -5,7 +5,7 @@ import io
 import ./audit { Disagreement, Summary }
 import ./index { Index }
 import ./node { Capacity }
-import ./pager { Pager }
+import ./pager { Pager, Roots }
 import ./query
 import ./queue { Access }
 import ./story { Key, Number, Story, Visibility, Window }
@@ -55,7 +55,12 @@ fn open(folder: Path, access: Access) -> Store {
 }
 
 pub fn create(folder: Path, capacity: Capacity) {
-  pager.create(folder, Tree.new(capacity).roots() + Index.new(capacity).roots())
+  empty = Tree.new(capacity).to_root()
+  pager.create(folder, Roots {
+    visible: empty,
+    hidden: empty,
+    index: Index.new(capacity).to_root(),
+  })
 }
 
 // Makes all of the changes, in order, or none. It returns an error that came too late to stop them.
@@ -87,18 +92,11 @@ fn Store.commit(edit self) -> io.Error? {
   @trees.visible.flush(edit @pages)
   @trees.hidden.flush(edit @pages)
   @index.flush(edit @pages)
-
-  tops = [@trees.visible.root?.page, @trees.hidden.root?.page, @index.top_page()].filter_map(
-    number => number
-  )
-
-  // A version from before hiding can use the store just while nothing is hidden.
-  roots = @trees.visible.roots() + @index.roots()
-  if @trees.hidden.root is none {
-    @pages.commit(roots, pager.one_tree, tops)
-  } else {
-    @pages.commit(roots + @trees.hidden.roots(), pager.two_trees, tops)
-  }
+  @pages.commit(Roots {
+    visible: @trees.visible.to_root(),
+    hidden: @trees.hidden.to_root(),
+    index: @index.to_root(),
+  })
 }
 
 fn Store.make(edit self, change: Change) {

@@ -9,7 +9,7 @@ import ./cache { Cache }
 import ./ledger { Item }
 import ./node { Capacity, Link, Node }
 import ./page { Damaged, Words }
-import ./pager { Pager }
+import ./pager { Pager, Root }
 import ./story { Key, Story }
 
 pub type Tree {
@@ -26,11 +26,11 @@ pub fn Tree.open(edit roots: Words) -> Tree {
   Tree { capacity, root: if has_root { Link.read(edit roots) } else { none } }
 }
 
-// Returns the words that `open` reads.
-pub fn Tree.roots(self) -> List<Int> {
-  var roots: List<Int> = [@capacity, Int(@root is not none)]
-  if @root is some(root) { root.put(edit roots) }
-  roots
+// Its words are those that `open` reads.
+pub fn Tree.to_root(self) -> Root {
+  var words: List<Int> = [@capacity, Int(@root is not none)]
+  if @root is some(root) { root.put(edit words) }
+  Root { words, top_page: @root?.page }
 }
 
 // Returns how many more copies of the story this transaction has put in than it has taken out.

@@ -1,18 +1,18 @@
 import random
 import system { FakeDisk }
 import ./helpers { random_stories, story_at }
-import ./pager { in_transaction }
+import ./pager { in_transaction, only }
 
 with Fs, Disk, FileInfo, FileControl = FakeDisk.new()
 
-fn create(capacity: Capacity) { pager.create("db", Tree.new(capacity).roots()) }
+fn create(capacity: Capacity) { pager.create("db", only(Tree.new(capacity).to_root())) }
 
 fn change_tree<E>(work: fn(edit Tree, edit Pager) fails E) {
   in_transaction((edit pages, edit roots) => {
     var tree = Tree.open(edit roots)
     work(edit tree, edit pages)
     tree.flush(edit pages)
-    tree.roots()
+    tree.to_root()
   })
 }
 
