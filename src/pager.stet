@@ -71,7 +71,10 @@ pub fn create(path: Path, roots: Roots) {
   }
 
   folder = io.Folder.open_or_create(path)
-  _turn = folder.lock()
+
+  // There's no file of pages to take turns at yet. Without this lock, the second of two inits at
+  // once could fail in `save_new` with a disk error, and not be told that the store exists.
+  _lock = folder.lock()
 
   // A journal that was left behind is part of an earlier store.
   if folder.exists(journal.file_name) or folder.exists(file_name) { fail Refusal.store_exists }
@@ -93,10 +96,13 @@ pub fn open(path: Path, access: Access) -> (Pager, Words) {
     fail Refusal.no_store
   }
 
-  if access is :changing { journal.recover(folder, file) }
-
   // A reader writes nothing, so it reads an unfinished change from the journal itself.
-  leftover = journal.read(folder, file)
+  var leftover: journal.Leftover? = none
+  match access {
+    :reading => leftover = journal.read(folder, file)
+    :changing => journal.recover(folder, file)
+  }
+
   var pager = Pager { folder, file, leftover }
   var header = pager.read(Pointer { page: 0 }, :header)
   pager.base[0] = header.pointer()
