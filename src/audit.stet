@@ -56,10 +56,10 @@ fn Survey.branch(edit self, edit pager: Pager, capacity: Capacity, link: Link, e
   node = tree.read_node(edit pager, link, end)
   has_gap = node.stories.size < capacity and not node.links.is_empty()
   if has_gap or node.stories.size > capacity or balance.is_lopsided(node, capacity) {
-    fail Damaged { page: link.page, problem: :misshapen }
+    fail Damaged { page: link.pointer.page, problem: :misshapen }
   }
 
-  @pages.push(link.page)
+  @pages.push(link.pointer.page)
   for story in node.stories { @keys.push(story.key()) }
   var height = 1
   for at, child in node.links {

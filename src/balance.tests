@@ -1,11 +1,12 @@
 import ./helpers { sort_whole_window, story_at }
 import ./node { Link }
+import ./page { Pointer }
 import ./story { Window }
 
 fn with_branches(counts: [Size]) -> Node {
   links = List.filled_by(counts.size, at => {
     best = story_at(at + 1, at, 0)
-    Link { page: at + 1, from: best.key(), count: counts[at], best }
+    Link { pointer: Pointer { page: at + 1 }, from: best.key(), count: counts[at], best }
   })
 
   Node.of([story_at(0, 0, 9)], links) else panic("the links are in order")

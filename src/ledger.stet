@@ -23,7 +23,7 @@ pub spec fn Item.stored(self, nodes: Cache<Node>) -> Int {
 
 // The same, for a branch that no page links to yet.
 pub spec fn Item.stored_with(self, nodes: Cache<Node>, link: Link?) -> Int {
-  @stored(nodes) + if link is some(branch) { @in_link_to(branch.page) } else { 0 }
+  @stored(nodes) + if link is some(branch) { @in_link_to(branch.pointer.page) } else { 0 }
 }
 
 // The same, while a page is being worked on.
@@ -41,7 +41,9 @@ pub spec fn Item.in_stories(self, stories: [Story]) -> Int {
 
 pub spec fn Item.in_story(self, story: Story) -> Int { Int(self == :story(story)) }
 
-pub spec fn Item.in_links(self, links: [Link]) -> Int { links.sum(link => @in_link_to(link.page)) }
+pub spec fn Item.in_links(self, links: [Link]) -> Int {
+  links.sum(link => @in_link_to(link.pointer.page))
+}
 
 spec fn Item.in_link_to(self, number: PageNumber) -> Int { Int(self == :link(number)) }
 

@@ -1,7 +1,7 @@
 // One page of the tree. It holds the best stories of a stretch of time, and divides the rest of
 // that stretch among its branches, by publication.
 import ./cache { Paged }
-import ./page { PageNumber, Pointer, Words }
+import ./page { Pointer, Words }
 import ./story { Key, Story }
 
 pub const max_stories = 150
@@ -12,15 +12,8 @@ pub type Capacity = Int where 3 <= it <= max_stories
 
 // What a page knows of a branch without reading it. `best` is what lets a query or a refill choose
 // among the branches. No story in the branch is before `from`, and all are before the next link's.
-pub data Link {
-  page: PageNumber,
-  checksum: u32 = page.unrecorded,  // as of the last flush
-  from: Key,
-  count: Size,
-  best: Story,
-}
-
-pub fn Link.pointer(self) -> Pointer { Pointer { page: @page, checksum: @checksum } }
+// The pointer's checksum is as of the last flush.
+pub data Link { pointer: Pointer, from: Key, count: Size, best: Story }
 
 pub type Node { pub readonly stories: List<Story>, pub readonly links: List<Link> = [] }
   // The stories are in order of rank.
@@ -180,21 +173,19 @@ pub Node is Paged {
     Node.of(stories, links) else fail words.damaged(:out_of_order)
   }
 
-  fn children(self) -> List<Pointer> { @links.map(link => link.pointer()) }
+  fn children(self) -> List<Pointer> { @links.map(link => link.pointer) }
 
-  fn set_child(edit self, at: Int, child: Pointer) { @links[at].checksum = child.checksum }
+  fn set_child(edit self, at: Int, child: Pointer) { @links[at].pointer = child }
 }
 
 pub fn Link.put(self, edit words: List<Int>) {
-  words.extend([@pointer().word(), @from.published.micros(), @from.number, @count])
+  words.extend([@pointer.word(), @from.published.micros(), @from.number, @count])
   put_story(edit words, @best)
 }
 
 pub fn Link.read(edit words: Words) -> Link {
-  pointer = words.next_pointer()
   Link {
-    page: pointer.page,
-    checksum: pointer.checksum,
+    pointer: words.next_pointer(),
     from: Key { published: words.next_moment(), number: words.next_between(0, Int.max_value()) },
     count: words.next_between(1, 1 << 56),
     best: read_story(edit words),

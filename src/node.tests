@@ -1,7 +1,8 @@
 import ./helpers { story_at }
-import ./page { Pointer }
 
-fn link_to(best: Story) -> Link { Link { page: 7, from: best.key(), count: 4, best } }
+fn link_to(best: Story) -> Link {
+  Link { pointer: Pointer { page: 7 }, from: best.key(), count: 4, best }
+}
 
 fn read_back(words: [Int]) -> Node {
   var stored = page.unseal(Pointer { page: 1 }, :stories, page.seal(1, :stories, words))
@@ -54,8 +55,8 @@ test "a page that's out of order can't be made or read" {
   expect read_back([max_stories + 1, 0]) fails page.Damaged { page: 1, problem: :malformed }
 }
 
-test "any story and any link read back" (story: Story, number: PageNumber, from: Key, best: Story) {
-  if Node.of([story], [Link { page: number, from, count: 1 << 56, best }]) is some(node) {
+test "any story and any link read back" (story: Story, pointer: Pointer, from: Key, best: Story) {
+  if Node.of([story], [Link { pointer, from, count: 1 << 56, best }]) is some(node) {
     expect read_back(node.words()) == node
   }
 }

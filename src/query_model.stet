@@ -4,7 +4,9 @@ part of query
 // For each page, all the stories that are in it or below it, whether or not a query reads them.
 type Contents = Map<PageNumber, List<Story>>
 
-spec fn stories_of(contents: Contents, link: Link) -> [Story] { contents.get(link.page) else [] }
+spec fn stories_of(contents: Contents, link: Link) -> [Story] {
+  contents.get(link.pointer.page) else []
+}
 
 // What a query takes for granted: that these are the tree's contents, and that each link it sees
 // is right about its branch, even if it never reads that branch.

@@ -8,7 +8,7 @@ import ./balance
 import ./cache { Cache }
 import ./ledger { Item }
 import ./node { Capacity, Link, Node }
-import ./page { Damaged, Words }
+import ./page { Damaged, Pointer, Words }
 import ./pager { Pager, Root }
 import ./story { Key, Story }
 
@@ -30,7 +30,7 @@ pub fn Tree.open(edit roots: Words) -> Tree {
 pub fn Tree.to_root(self) -> Root {
   var words: List<Int> = [@capacity, Int(@root is not none)]
   if @root is some(root) { root.put(edit words) }
-  Root { words, top_page: @root?.page }
+  Root { words, top_page: @root?.pointer.page }
 }
 
 // Returns how many more copies of the story this transaction has put in than it has taken out.
@@ -38,19 +38,22 @@ pub spec fn Tree.copies(self, story: Story) -> Int { Item.story(story).stored_wi
 
 // Fails if the top page isn't the one that the header recorded. The tree mustn't have changed yet.
 pub fn Tree.check_top_page(self, edit pager: Pager) {
-  if @root is some(root) { _ = pager.read(root.pointer(), :stories) }
+  if @root is some(root) { _ = pager.read(root.pointer, :stories) }
 }
 
 pub fn Tree.flush(edit self, edit pager: Pager) {
   root = @root else return
   @check_stretches(root, none)
-  @root = Link { ..root, checksum: @nodes.flush(edit pager, root.pointer()).checksum }
+  @root = Link { ..root, pointer: @nodes.flush(edit pager, root.pointer) }
 }
 
 // A query would miss a story that's outside its branch's stretch of time, so none is ever written.
 fn Tree.check_stretches(self, link: Link, end: Key?) {
-  node = @nodes.peek(link.page) else return
-  if not node.is_within(link.from, end) { fail Damaged { page: link.page, problem: :mismatched } }
+  node = @nodes.peek(link.pointer.page) else return
+  if not node.is_within(link.from, end) {
+    fail Damaged { page: link.pointer.page, problem: :mismatched }
+  }
+
   for at, child in node.links { @check_stretches(child, node.end_of(at, end)) }
 }
 
@@ -81,7 +84,7 @@ pub fn Tree.find(edit self, edit pager: Pager, key: Key) -> Story? {
     node = @check_out(edit pager, link)
     found: Story? = node.stories.first_where(story => story.number == key.number)
     below = node.route(key).map(at => node.links[at])
-    @nodes.put_back(link.page, node)
+    @nodes.put_back(link.pointer.page, node)
     if found is not none { return found }
     link = try below
   }
@@ -148,7 +151,7 @@ fn Tree.move(edit self, edit pager: Pager, link: Link, stale: Story, story: Stor
 
     // Most votes end here, and move no story from one page to another.
     if moved == node.links[at] {
-      @nodes.put_back(link.page, node)
+      @nodes.put_back(link.pointer.page, node)
       return link
     }
 
@@ -178,7 +181,7 @@ fn Tree.remove_from(edit self, edit pager: Pager, link: Link, story: Story) -> L
   }
 
   if node.stories.is_empty() {
-    @nodes.discard(edit pager, link.page)
+    @nodes.discard(edit pager, link.pointer.page)
     return none
   }
 
@@ -301,7 +304,7 @@ fn Tree.new_page(edit self, edit pager: Pager, from: Key, take node: Node) -> Li
   claim if succeeds { result.best == (old node).stories[0] }
 
   (count, best) = (node.count(), node.stories[0])
-  Link { page: @nodes.add(edit pager, node), from, count, best }
+  Link { pointer: Pointer { page: @nodes.add(edit pager, node) }, from, count, best }
 }
 
 // Saves a page that has changed, and returns the link that now describes its branch. Every change
@@ -311,7 +314,7 @@ fn Tree.settle(edit self, edit pager: Pager, link: Link, take node: Node) -> Lin
   claim every item: Item {
     if succeeds {
       item.stored_with(@nodes, result)
-        == item.stored_or_in(old @nodes, old node) + item.in_loan_of(link.page)
+        == item.stored_or_in(old @nodes, old node) + item.in_loan_of(link.pointer.page)
     }
   }
 
@@ -321,7 +324,7 @@ fn Tree.settle(edit self, edit pager: Pager, link: Link, take node: Node) -> Lin
   if balance.is_lopsided(node, @capacity) { return @rebuild(edit pager, link, node) }
 
   settled = Link { ..link, count: node.count(), best: node.stories[0] }
-  @nodes.save(link.page, node)
+  @nodes.save(link.pointer.page, node)
   settled
 }
 
@@ -332,7 +335,7 @@ fn Tree.rebuild(edit self, edit pager: Pager, link: Link, node: Node) -> Link {
   claim every item: Item {
     if succeeds {
       item.stored_with(@nodes, result)
-        == item.stored_or_in(old @nodes, node) + item.in_loan_of(link.page)
+        == item.stored_or_in(old @nodes, node) + item.in_loan_of(link.pointer.page)
     }
   }
 
@@ -351,7 +354,7 @@ fn Tree.dismantle(edit self, edit pager: Pager, link: Link, node: Node, edit sto
     if succeeds {
       item.stored(@nodes) + item.in_stories(stories)
         == item.stored_or_in(old @nodes, node)
-          + item.in_loan_of(link.page)
+          + item.in_loan_of(link.pointer.page)
           + item.in_stories(old stories)
     }
   }
@@ -362,13 +365,13 @@ fn Tree.dismantle(edit self, edit pager: Pager, link: Link, node: Node, edit sto
     }
   }
 
-  @nodes.discard(edit pager, link.page)
+  @nodes.discard(edit pager, link.pointer.page)
   stories.extend(node.stories)
   for at, child in node.links {
     invariant every item: Item {
       item.stored(@nodes) + item.in_stories(stories) + item.in_links(node.links[at..])
         == item.stored_or_in(old @nodes, node)
-          + item.in_loan_of(link.page)
+          + item.in_loan_of(link.pointer.page)
           + item.in_stories(old stories)
     }
 
@@ -424,21 +427,24 @@ fn Tree.build_branches(edit self, edit pager: Pager, edit stories: [Story]) -> L
 fn Tree.check_out(edit self, edit pager: Pager, link: Link) -> Node {
   claim every item: Item {
     if succeeds {
-      item.stored_or_in(@nodes, result) + item.in_loan_of(link.page)
+      item.stored_or_in(@nodes, result) + item.in_loan_of(link.pointer.page)
         == item.stored_with(old @nodes, link)
     }
   }
 
   claim if succeeds { result.stories.size > 0 and result.stories[0] == link.best }
 
-  node = @nodes.check_out(edit pager, link.pointer())
-  if not node.matches(link) { fail Damaged { page: link.page, problem: :mismatched } }
+  node = @nodes.check_out(edit pager, link.pointer)
+  if not node.matches(link) {
+    fail Damaged { page: link.pointer.page, problem: :mismatched }
+  }
+
   node
 }
 
 // Reads a committed page, and doesn't keep it. Its stories have to be before `end`, if it has one.
 pub fn read_node(edit pager: Pager, link: Link, end: Key?) -> Node {
-  var words = pager.read(link.pointer(), :stories)
+  var words = pager.read(link.pointer, :stories)
   node = Node.read(edit words)
   if not (node.matches(link) and node.is_within(link.from, end)) { fail words.damaged(:mismatched) }
   node

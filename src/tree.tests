@@ -56,7 +56,7 @@ fn walk(
   found.levels.grow_to(depth + 1, [])
   found.levels[depth].push(node.stories.map(story => Int(story.number)))
   found.stories.extend(node.stories)
-  found.pages.push(link.page)
+  found.pages.push(link.pointer.page)
 
   var below = List<Story>()
   for child in node.links {
