@@ -21,24 +21,24 @@ pub data Summary {
 // The index and the tree disagree about this story, which only damage can cause.
 pub data Disagreement { number: Number }
 
-type Survey { keys: List<Key> = [], pages: List<PageNumber> = [] }
+type Survey { keys: List<Key> = [], tree_pages: List<PageNumber> = [] }
 
-pub fn check(edit pager: Pager, visible: Tree, hidden: Tree, edit numbers: Index) -> Summary {
+pub fn check(edit pager: Pager, visible: Tree, hidden: Tree, edit index: Index) -> Summary {
   pager.check_size()
   var survey = Survey {}
   levels = max(survey.tree(edit pager, visible), survey.tree(edit pager, hidden))
 
   // A story that's in both trees has one key too many.
-  (indexed, index_pages) = numbers.contents(edit pager)
+  (indexed, index_pages) = index.contents(edit pager)
   survey.keys.sort_by_int(key => key.number)
   compare(survey.keys, indexed)
 
   spare_pages = pager.spare_pages()
-  account_for_pages(survey.pages + index_pages + spare_pages, pager.page_count)
+  account_for_pages(survey.tree_pages + index_pages + spare_pages, pager.page_count)
   Summary {
     stories: indexed.size,
     levels,
-    tree_pages: survey.pages.size,
+    tree_pages: survey.tree_pages.size,
     index_pages: index_pages.size,
     spare_pages: spare_pages.size,
     hidden_stories: hidden.root?.count else 0,
@@ -46,9 +46,9 @@ pub fn check(edit pager: Pager, visible: Tree, hidden: Tree, edit numbers: Index
 }
 
 // Returns the tree's height.
-fn Survey.tree(edit self, edit pager: Pager, stories: Tree) -> Int {
-  root = stories.root else return 0
-  @branch(edit pager, stories.capacity, root, none)
+fn Survey.tree(edit self, edit pager: Pager, surveyed: Tree) -> Int {
+  root = surveyed.root else return 0
+  @branch(edit pager, surveyed.capacity, root, none)
 }
 
 // Returns the branch's height. Its stories have to be before `end`, if it has one.
@@ -59,7 +59,7 @@ fn Survey.branch(edit self, edit pager: Pager, capacity: Capacity, link: Link, e
     fail Damaged { page: link.pointer.page, problem: :misshapen }
   }
 
-  @pages.push(link.pointer.page)
+  @tree_pages.push(link.pointer.page)
   for story in node.stories { @keys.push(story.key()) }
   var height = 1
   for at, child in node.links {

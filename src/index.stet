@@ -63,7 +63,7 @@ fn Place.child(self, entry: Entry) -> Place {
   Place { pointer: entry.pointer(), level: @level - 1 }
 }
 
-pub type Index { entries_per_page: Int, root: Place? = none, pages: Cache<IndexPage> = Cache.new() }
+pub type Index { entries_per_page: Int, root: Place? = none, cache: Cache<IndexPage> = Cache.new() }
 
 // The index fills the same share of each page as the tree does.
 pub fn Index.new(capacity: Capacity) -> Index {
@@ -84,7 +84,7 @@ pub fn Index.to_root(self) -> Root {
 }
 
 pub fn Index.flush(edit self, edit pager: Pager) {
-  if edit @root is some(root) { root.pointer = @pages.flush(edit pager, root.pointer) }
+  if edit @root is some(root) { root.pointer = @cache.flush(edit pager, root.pointer) }
 }
 
 pub fn Index.find(edit self, edit pager: Pager, number: Number) -> Key? {
@@ -92,7 +92,7 @@ pub fn Index.find(edit self, edit pager: Pager, number: Number) -> Key? {
   loop {
     contents = @check_out(edit pager, place)
     up_to: Entry? = contents.entries.get(contents.count_up_to(number) - 1)
-    @pages.put_back(place.pointer.page, contents)
+    @cache.put_back(place.pointer.page, contents)
     nearest = try up_to
     if place.level == 0 {
       if nearest.number != number { return none }
@@ -133,7 +133,7 @@ fn Index.insert(edit self, edit pager: Pager, place: Place, entry: Entry, is_las
   }
 
   new_entry = added else {
-    @pages.put_back(place.pointer.page, contents)
+    @cache.put_back(place.pointer.page, contents)
     return none
   }
 
@@ -145,7 +145,7 @@ fn Index.insert(edit self, edit pager: Pager, place: Place, entry: Entry, is_las
     split = @new_page(edit pager, place.level, contents.entries.split_off(kept))
   }
 
-  @pages.save(place.pointer.page, contents)
+  @cache.save(place.pointer.page, contents)
   split
 }
 
@@ -154,16 +154,16 @@ pub fn Index.remove(edit self, edit pager: Pager, number: Number) {
   var root = @root else panic("a number was found in an empty index")
   var contents = @check_out_without(edit pager, root, number)
   while root.level > 0 and contents.entries.size == 1 {
-    @pages.discard(edit pager, root.pointer.page)
+    @cache.discard(edit pager, root.pointer.page)
     root = root.child(contents.entries[0])
     contents = @check_out(edit pager, root)
   }
 
   if contents.entries.is_empty() {
-    @pages.discard(edit pager, root.pointer.page)
+    @cache.discard(edit pager, root.pointer.page)
     @root = none
   } else {
-    @pages.save(root.pointer.page, contents)
+    @cache.save(root.pointer.page, contents)
     @root = root
   }
 }
@@ -187,13 +187,13 @@ fn Index.check_out_without(
   below = @check_out_without(edit pager, child, number)
   if below.entries.is_empty() {
     // Only the last page of a level gets this far, so no later entry has to take over its start.
-    @pages.discard(edit pager, child.pointer.page)
+    @cache.discard(edit pager, child.pointer.page)
     contents.entries.remove(at)
     return contents
   }
 
   is_sparse = below.entries.size < @entries_per_page / 2
-  @pages.save(child.pointer.page, below)
+  @cache.save(child.pointer.page, below)
   if is_sparse and contents.entries.size > 1 {
     @merge(edit pager, place, edit contents.entries, max(at, 1))
   }
@@ -210,27 +210,27 @@ fn Index.merge(edit self, edit pager: Pager, parent: Place, edit children: List<
   if lower.entries.size > @entries_per_page {
     upper.entries = lower.entries.split_off(lower.entries.size / 2)
     children[at].number = upper.entries[0].number
-    @pages.save(right.pointer.page, upper)
+    @cache.save(right.pointer.page, upper)
   } else {
     children.remove(at)
-    @pages.discard(edit pager, right.pointer.page)
+    @cache.discard(edit pager, right.pointer.page)
   }
 
-  @pages.save(left.pointer.page, lower)
+  @cache.save(left.pointer.page, lower)
 }
 
 // Returns the entry that leads to the new page.
 fn Index.new_page(edit self, edit pager: Pager, level: Size, take entries: List<Entry>) -> Entry {
   number = entries[0].number
-  pointer = Pointer { page: @pages.add(edit pager, IndexPage { level, entries }) }
+  pointer = Pointer { page: @cache.add(edit pager, IndexPage { level, entries }) }
   Entry { number, value: pointer.word() }
 }
 
-// Reads the whole index. Returns its keys, in order of number, and its pages.
+// Reads the whole index. Returns its keys, in order of number, and its pages' numbers.
 pub fn Index.contents(edit self, edit pager: Pager) -> (List<Key>, List<PageNumber>) {
-  var keys = List<Key>(), pages = List<PageNumber>()
-  if @root is some(root) { @collect(edit pager, root, 0, edit keys, edit pages) }
-  (keys, pages)
+  var keys = List<Key>(), page_numbers = List<PageNumber>()
+  if @root is some(root) { @collect(edit pager, root, 0, edit keys, edit page_numbers) }
+  (keys, page_numbers)
 }
 
 // The page's numbers have to start at `low`, and those before it have to be lower.
@@ -240,7 +240,7 @@ fn Index.collect(
   place: Place,
   low: Number,
   edit keys: List<Key>,
-  edit pages: List<PageNumber>,
+  edit page_numbers: List<PageNumber>,
 ) {
   contents = @check_out(edit pager, place)
   first = contents.entries[0].number
@@ -249,20 +249,20 @@ fn Index.collect(
     fail Damaged { page: place.pointer.page, problem: :mismatched }
   }
 
-  pages.push(place.pointer.page)
+  page_numbers.push(place.pointer.page)
   for entry in contents.entries {
     if place.level == 0 {
       keys.push(Key { published: entry.published(), number: entry.number })
     } else {
-      @collect(edit pager, place.child(entry), entry.number, edit keys, edit pages)
+      @collect(edit pager, place.child(entry), entry.number, edit keys, edit page_numbers)
     }
   }
 
-  @pages.put_back(place.pointer.page, contents)
+  @cache.put_back(place.pointer.page, contents)
 }
 
 fn Index.check_out(edit self, edit pager: Pager, place: Place) -> IndexPage {
-  contents = @pages.check_out(edit pager, place.pointer)
+  contents = @cache.check_out(edit pager, place.pointer)
   if contents.level != place.level {
     fail Damaged { page: place.pointer.page, problem: :mismatched }
   }

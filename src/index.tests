@@ -11,30 +11,30 @@ fn key_for(number: Number) -> Key { Key { published: second(500 - number % 1000)
 fn create() { pager.create("db", only(Index.new(3).to_root())) }
 
 fn change_index<E>(capacity: Capacity, work: fn(edit Index, edit Pager) fails E) {
-  in_transaction((edit pages, edit roots) => {
+  in_transaction((edit pager, edit roots) => {
     var index = Index.open(edit roots, capacity)
-    work(edit index, edit pages)
-    index.flush(edit pages)
+    work(edit index, edit pager)
+    index.flush(edit pager)
     index.to_root()
   })
 }
 
 fn add_all(capacity: Capacity, numbers: [Number]) {
-  change_index(capacity, (edit index, edit pages) => {
-    for number in numbers { index.add(edit pages, key_for(number)) }
+  change_index(capacity, (edit index, edit pager) => {
+    for number in numbers { index.add(edit pager, key_for(number)) }
   })
 }
 
 fn remove_all(numbers: [Number]) {
-  change_index(3, (edit index, edit pages) => {
-    for number in numbers { index.remove(edit pages, number) }
+  change_index(3, (edit index, edit pager) => {
+    for number in numbers { index.remove(edit pager, number) }
   })
 }
 
 fn find_all(capacity: Capacity, numbers: [Number]) -> List<Key> {
-  var (pages, roots) = pager.open("db", :reading)
+  var (pager, roots) = pager.open("db", :reading)
   var index = Index.open(edit roots, capacity)
-  numbers.filter_map(number => index.find(edit pages, number))
+  numbers.filter_map(number => index.find(edit pager, number))
 }
 
 fn page_count() -> Int { Fs.files["db/pages"].size / page.size }
@@ -60,14 +60,14 @@ test "rising numbers fill their pages, and falling ones fill half" {
 
 // The index has to have just these numbers, in no more pages and levels than they call for.
 fn expect_only(numbers: [Number]) {
-  var (pages, roots) = pager.open("db", :reading)
+  var (pager, roots) = pager.open("db", :reading)
   var index = Index.open(edit roots, 3)
-  (keys, used) = index.contents(edit pages)
+  (keys, used) = index.contents(edit pager)
   expect keys == numbers.sorted().map(number => key_for(number))
-  expect (used + pages.spare_pages()).sorted()
-    == List.filled_by(pages.page_count - 1, at => PageNumber(at + 1))
+  expect (used + pager.spare_pages()).sorted()
+    == List.filled_by(pager.page_count - 1, at => PageNumber(at + 1))
 
-  held = used.map(number => copy (index.pages.peek(number) else panic("every page was read")))
+  held = used.map(number => copy (index.cache.peek(number) else panic("every page was read")))
   if held.first() is some(top) { expect top.level == 0 or top.entries.size > 1 }
   for _, level in held.group_by(contents => contents.level) {
     expect level[..level.size - 1].all(contents => contents.entries.size >= 2)  // of 5
@@ -107,10 +107,10 @@ test "an index can be emptied from either end" {
 // Stores an index whose top page leads to two leaves, for the numbers below 10 and from 10 up.
 fn forge(lower: [Int], upper: [Int]) {
   create()
-  in_transaction((edit pages, edit _) => {
-    first = pages.write(pages.allocate(), :index, lower)
-    last = pages.write(pages.allocate(), :index, upper)
-    top = pages.write(pages.allocate(), :index, [1, 2, 0, first.word(), 10, last.word()])
+  in_transaction((edit pager, edit _) => {
+    first = pager.write(pager.allocate(), :index, lower)
+    last = pager.write(pager.allocate(), :index, upper)
+    top = pager.write(pager.allocate(), :index, [1, 2, 0, first.word(), 10, last.word()])
     Root { words: [top.word(), 1], top_page: top.page }
   })
 }
@@ -120,9 +120,9 @@ fn leaf(numbers: [Int]) -> List<Int> {
 }
 
 fn all_numbers() -> List<Number> {
-  var (pages, roots) = pager.open("db", :reading)
+  var (pager, roots) = pager.open("db", :reading)
   var index = Index.open(edit roots, 3)
-  index.contents(edit pages).0.map(key => key.number)
+  index.contents(edit pager).0.map(key => key.number)
 }
 
 test "a sound index lists its numbers" {

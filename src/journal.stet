@@ -54,12 +54,12 @@ pub table JournalError | message: Str {
 pub data Unconfirmed { cause: io.Error }
 
 // Returns a change that wasn't finished, if there is one. Every page of its journal is checked.
-pub fn read(folder: io.Folder, pages: io.File) -> Leftover? {
+pub fn read(folder: io.Folder, page_file: io.File) -> Leftover? {
   claim if succeeds and result is none { io.Folder.open failed io.Error { reason: :missing, .. } }
 
   file = folder.open(file_name) catch io.Error { reason: :missing, .. } { return none }
   leftover = scan(file) else fail JournalError.damaged
-  if not leftover.belongs_with(pages) { fail JournalError.foreign }
+  if not leftover.belongs_with(page_file) { fail JournalError.foreign }
   leftover
 }
 
@@ -129,31 +129,32 @@ fn counted_words(pointers: [Pointer]) -> List<Int> {
   [pointers.size].list() + pointers.map(pointer => pointer.word())
 }
 
-fn Leftover.belongs_with(self, pages: io.File) -> Bool {
-  header = pointer_in(pages, 0)
-    else return (@origin.base + @origin.top_pages).all(known => @explains(pages, known))
+fn Leftover.belongs_with(self, page_file: io.File) -> Bool {
+  header = pointer_in(page_file, 0)
+    else return (@origin.base + @origin.top_pages).all(known => @explains(page_file, known))
 
   // Once the copy has reached the header, the base is out of date.
-  header == @places[0].pointer or @origin.base.all(known => pointer_in(pages, known.page) == known)
+  header == @places[0].pointer
+    or @origin.base.all(known => pointer_in(page_file, known.page) == known)
 }
 
 // Returns whether a page could be as it is if a power cut stopped this journal's copy.
-fn Leftover.explains(self, pages: io.File, known: Pointer) -> Bool {
+fn Leftover.explains(self, page_file: io.File, known: Pointer) -> Bool {
   number = known.page
   if @places.get(number) is some(place) {
-    found = pages.read_exact(number * page.size, page.size) else return false
+    found = page_file.read_exact(number * page.size, page.size) else return false
     return page.may_be_torn_between(found, known, place.pointer)
   }
 
   // A blank page is spare. The next change may have used it before the cut brought this journal
   // back.
-  pointer_in(pages, number) == known
+  pointer_in(page_file, number) == known
     or known == page.pointer_to(number, page.seal(number, :spare_list, []))
 }
 
 // Returns none if the page is missing or damaged.
-pub fn pointer_in(pages: io.File, number: PageNumber) -> Pointer? {
-  image = try pages.read_exact(number * page.size, page.size)
+pub fn pointer_in(page_file: io.File, number: PageNumber) -> Pointer? {
+  image = try page_file.read_exact(number * page.size, page.size)
   if page.number_of(image) == number { page.pointer_to(number, image) } else { none }
 }
 
@@ -176,7 +177,7 @@ pub fn fail_save(folder: io.Folder, name: Str, cause: io.Error) -> never {
 }
 
 // Copies a saved journal's images into the file of pages, and removes the journal.
-pub fn finish(folder: io.Folder, images: Images, pages: io.File) {
+pub fn finish(folder: io.Folder, images: Images, page_file: io.File) {
   claim before io.Folder.remove(_, _, _) {
     io.File.sync returned _
       and io.File.write_at never failed
@@ -185,8 +186,8 @@ pub fn finish(folder: io.Folder, images: Images, pages: io.File) {
 
   claim before io.File.write_at(_, _, _) { io.File.sync never called }
 
-  for number, image in images { pages.write_at(number * page.size, image) }
-  pages.sync()
+  for number, image in images { page_file.write_at(number * page.size, image) }
+  page_file.sync()
 
   // If a power cut undoes this removal, the same images are just copied again. The next change
   // overwrites none of them until its own journal has durably replaced this one.
@@ -194,7 +195,7 @@ pub fn finish(folder: io.Folder, images: Images, pages: io.File) {
 }
 
 // Finishes any change that an earlier run left unfinished.
-pub fn recover(folder: io.Folder, pages: io.File) {
+pub fn recover(folder: io.Folder, page_file: io.File) {
   claim before finish(_, _, _) { save returned _ }
   claim if succeeds {
     read returned none or any read(_, _) returned some(found) {
@@ -204,10 +205,10 @@ pub fn recover(folder: io.Folder, pages: io.File) {
     }
   }
 
-  leftover = read(folder, pages) else return
+  leftover = read(folder, page_file) else return
   images = leftover.load()
 
   // The run that left the journal may have died before the disk confirmed it.
   save(folder, leftover.origin, images) catch Unconfirmed(unconfirmed) { fail unconfirmed.cause }
-  finish(folder, images, pages)
+  finish(folder, images, page_file)
 }

@@ -11,10 +11,10 @@ import ./queue { Access }
 
 // Format 1 is format 2 with no checksums in its pointers. They're filled in as pages are written.
 // Format 3 is format 2 with the roots of a second tree, for the hidden stories.
-pub type Format = Int where 1 <= it <= 3
+type Format = Int where 1 <= it <= 3
 
 const one_tree: Format = 2
-pub const two_trees: Format = 3
+const two_trees: Format = 3
 
 const file_name = "pages"
 const max_listed = page.max_words - 2
@@ -53,7 +53,7 @@ pub type Pager {
   released: List<PageNumber> = [],  // These can't be reused until this transaction has committed.
   next_spare_list: Pointer = no_list,  // the first list that hasn't been read
   abandoned_at: Int? = none,  // where the pages that a failed change added start, in bytes
-  pub readonly format: Format = one_tree,  // as of the last commit
+  format: Format = one_tree,  // as of the last commit
   pub readonly page_count: PageNumber = 1,
   pub readonly pages_read: Int = 0,
 }
@@ -131,6 +131,9 @@ fn open_locked(path: Path, access: Access) -> (io.Folder, io.File) {
   queue.take_turn(folder, file, access)
   (folder, file)
 }
+
+// Returns whether the words that `open` returned end with the root of the hidden stories.
+pub fn Pager.has_hidden_root(self) -> Bool { @format == two_trees }
 
 // Fails if the file lacks any of its pages, even a spare one.
 pub fn Pager.check_size(self) {

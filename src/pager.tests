@@ -18,22 +18,22 @@ pub fn in_transaction<E>(work: fn(edit Pager, edit Words) -> Root fails E) {
 }
 
 // These tests keep one number in each page. The roots are a count, and then the pages.
-fn listing(pages: [Int]) -> Roots {
-  only(Root { words: [pages.size].list() + pages, top_page: none })
+fn listing(page_numbers: [Int]) -> Roots {
+  only(Root { words: [page_numbers.size].list() + page_numbers, top_page: none })
 }
 
 fn add_one_and_append(value: Int) -> io.Error? {
   var (pager, roots) = open("db", :changing)
-  var pages = List.filled_by(roots.next(), _ => Int(roots.next_page()))
-  for number in pages {
+  var page_numbers = List.filled_by(roots.next(), _ => Int(roots.next_page()))
+  for number in page_numbers {
     var words = pager.read(Pointer { page: number }, :index)
     pager.write(number, :index, [words.next() + 1])
   }
 
   added = pager.allocate()
   pager.write(added, :index, [value])
-  pages.push(added)
-  pager.commit(listing(pages))
+  page_numbers.push(added)
+  pager.commit(listing(page_numbers))
 }
 
 fn stored_values() -> List<Int> {
@@ -127,13 +127,13 @@ test "a journal is finished if its copy tore the header" {
 test "a journal is finished if its change wrote more new pages than a base lists" {
   create("db", listing([]))
   var (pager, _) = open("db", :changing)
-  pages = List.filled_by(page.max_words + 1, _ => pager.allocate())
-  for number in pages { pager.write(number, :index, [number]) }
-  pager.journaled[0] = seal_header(pager.page_count, no_list, listing([pages.size]))
+  page_numbers = List.filled_by(page.max_words + 1, _ => pager.allocate())
+  for number in page_numbers { pager.write(number, :index, [number]) }
+  pager.journaled[0] = seal_header(pager.page_count, no_list, listing([page_numbers.size]))
   journal.save(pager.folder, Origin { base: pager.base.values() }, pager.journaled)
   _ = take pager
   expect add_one_and_append(30) is none
-  expect stored_values() == [pages.size + 1, 30]
+  expect stored_values() == [page_numbers.size + 1, 30]
 }
 
 test "a journal in the base-only layout is finished, even if the base fills its page" {
@@ -234,13 +234,13 @@ test "a file that's cut short, or from another version, is refused" {
 // Moves each value to another page, as a rebuild does.
 fn move_every_page() -> io.Error? {
   var (pager, roots) = open("db", :changing)
-  pages = List.filled_by(roots.next(), _ => roots.next_page())
+  page_numbers = List.filled_by(roots.next(), _ => roots.next_page())
   var moved = List<Int>()
-  for number in pages {
+  for number in page_numbers {
     var words = pager.read(Pointer { page: number }, :index)
     pager.release(number)
     spare = pager.allocate()
-    expect not pages.has(spare)
+    expect not page_numbers.has(spare)
     pager.write(spare, :index, [words.next()])
     moved.push(spare)
   }

@@ -7,15 +7,15 @@ with Fs, Disk, FileInfo, FileControl = FakeDisk.new()
 
 // Returns the answer, and how many of the tree's pages it took.
 fn ask(window: Window, limit: Size) -> (List<Story>, Int) {
-  var (pages, roots) = pager.open("db", :reading)
-  answer = top(edit pages, Tree.open(edit roots).root, window, limit)
-  (answer, pages.pages_read - 1)
+  var (pager, roots) = pager.open("db", :reading)
+  answer = top(edit pager, Tree.open(edit roots).root, window, limit)
+  (answer, pager.pages_read - 1)
 }
 
 // Counts the pages that a query has to read: those whose stretch of time meets the window, and
 // whose best story is no worse than the last one of a full answer.
 fn pages_needed(window: Window, last: Story?) -> Int {
-  var (pages, roots) = pager.open("db", :reading)
+  var (pager, roots) = pager.open("db", :reading)
   root = Tree.open(edit roots).root else return 0
   var waiting: List<(Link, List<Key>)> = [(root, [])], needed = 0
 
@@ -26,7 +26,7 @@ fn pages_needed(window: Window, last: Story?) -> Int {
     is_too_weak = last is some(weakest) and weakest.outranks(link.best)
     if not (is_too_late or is_too_early or is_too_weak) { needed += 1 }
 
-    links = tree.read_node(edit pages, link, none).links
+    links = tree.read_node(edit pager, link, none).links
     for at, child in links {
       waiting.push((child, later + links[at + 1..].map(next => next.from)))
     }

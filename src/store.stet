@@ -41,17 +41,16 @@ fn Trees.of(self, visibility: Visibility) -> edit Tree {
 }
 
 // The index has the numbers of both trees.
-type Store { pages: Pager, trees: Trees, index: Index }
+type Store { pager: Pager, trees: Trees, index: Index }
 
 data Found { story: Story, visibility: Visibility }
 
 fn open(folder: Path, access: Access) -> Store {
-  var (pages, roots) = pager.open(folder, access)
+  var (pager, roots) = pager.open(folder, access)
   visible = Tree.open(edit roots)
-  numbers = Index.open(edit roots, visible.capacity)
-  has_hidden = pages.format == pager.two_trees
-  hidden = if has_hidden { Tree.open(edit roots) } else { Tree.new(visible.capacity) }
-  Store { pages, trees: Trees { visible, hidden }, index: numbers }
+  index = Index.open(edit roots, visible.capacity)
+  hidden = if pager.has_hidden_root() { Tree.open(edit roots) } else { Tree.new(visible.capacity) }
+  Store { pager, trees: Trees { visible, hidden }, index }
 }
 
 pub fn create(folder: Path, capacity: Capacity) {
@@ -80,7 +79,7 @@ pub fn apply(folder: Path, changes: [Change]) -> io.Error? {
 
   // An out-of-date header may only show in this tree, which most changes have no other need to
   // read.
-  store.trees.hidden.check_top_page(edit store.pages)
+  store.trees.hidden.check_top_page(edit store.pager)
   for position, change in changes {
     store.make(change) catch Reason(reason) { fail Refused { position, reason } }
   }
@@ -89,10 +88,10 @@ pub fn apply(folder: Path, changes: [Change]) -> io.Error? {
 }
 
 fn Store.commit(edit self) -> io.Error? {
-  @trees.visible.flush(edit @pages)
-  @trees.hidden.flush(edit @pages)
-  @index.flush(edit @pages)
-  @pages.commit(Roots {
+  @trees.visible.flush(edit @pager)
+  @trees.hidden.flush(edit @pager)
+  @index.flush(edit @pager)
+  @pager.commit(Roots {
     visible: @trees.visible.to_root(),
     hidden: @trees.hidden.to_root(),
     index: @index.to_root(),
@@ -175,13 +174,13 @@ fn Store.make(edit self, change: Change) {
 
   match change {
     :add(story) => {
-      if @index.find(edit @pages, story.number) is not none {
+      if @index.find(edit @pager, story.number) is not none {
         fail Reason.already_added(story.number)
       }
 
       @add(story)
     }
-    :put(story) => match @index.find(edit @pages, story.number) {
+    :put(story) => match @index.find(edit @pager, story.number) {
       some(key) => {
         found = @find_at(key)
         @replace(found, story)
@@ -201,53 +200,53 @@ fn Store.make(edit self, change: Change) {
     :unhide(number) => @set_visibility(number, :visible)
     :remove(number) => {
       found = @find(number)
-      @index.remove(edit @pages, number)
-      @trees.of(found.visibility).remove(edit @pages, found.story)
+      @index.remove(edit @pager, number)
+      @trees.of(found.visibility).remove(edit @pager, found.story)
     }
   }
 }
 
 fn Store.add(edit self, story: Story) {
-  @index.add(edit @pages, story.key())
-  @trees.visible.add(edit @pages, story)
+  @index.add(edit @pager, story.key())
+  @trees.visible.add(edit @pager, story)
 }
 
 // The story stays in the tree that it was found in, since only `unhide` may bring one back.
 fn Store.replace(edit self, found: Found, story: Story) {
   if story.published == found.story.published { return @rescore(found, story.score) }
 
-  @index.remove(edit @pages, story.number)
-  @index.add(edit @pages, story.key())
+  @index.remove(edit @pager, story.number)
+  @index.add(edit @pager, story.key())
   edit tree = @trees.of(found.visibility)
-  tree.remove(edit @pages, found.story)
-  tree.add(edit @pages, story)
+  tree.remove(edit @pager, found.story)
+  tree.add(edit @pager, story)
 }
 
 fn Store.rescore(edit self, found: Found, score: Int) {
-  @trees.of(found.visibility).rescore(edit @pages, found.story, score)
+  @trees.of(found.visibility).rescore(edit @pager, found.story, score)
 }
 
 fn Store.set_visibility(edit self, number: Number, visibility: Visibility) {
   found = @find(number)
   if found.visibility == visibility { return }
-  @trees.of(found.visibility).remove(edit @pages, found.story)
-  @trees.of(visibility).add(edit @pages, found.story)
+  @trees.of(found.visibility).remove(edit @pager, found.story)
+  @trees.of(visibility).add(edit @pager, found.story)
 }
 
 fn Store.find(edit self, number: Number) -> Found {
   claim if succeeds { result.story.number == number }
 
-  key = @index.find(edit @pages, number) else fail Reason.no_such_story(number)
+  key = @index.find(edit @pager, number) else fail Reason.no_such_story(number)
   @find_at(key)
 }
 
 // The visible tree comes first, so that hidden stories cost the others no reads.
 fn Store.find_at(edit self, key: Key) -> Found {
-  if @trees.visible.find(edit @pages, key) is some(story) {
+  if @trees.visible.find(edit @pager, key) is some(story) {
     return Found { story, visibility: :visible }
   }
 
-  story = @trees.hidden.find(edit @pages, key) else fail Disagreement { number: key.number }
+  story = @trees.hidden.find(edit @pager, key) else fail Disagreement { number: key.number }
   Found { story, visibility: :hidden }
 }
 
@@ -269,8 +268,8 @@ pub fn top(folder: Path, window: Window, limit: Size, visibility: Visibility = :
 
   var store = open(folder, :reading)
   root = store.trees.of(visibility).root
-  stories = query.top(edit store.pages, root, window, limit)
-  Answer { stories, visibility, pages_read: store.pages.pages_read }
+  stories = query.top(edit store.pager, root, window, limit)
+  Answer { stories, visibility, pages_read: store.pager.pages_read }
 }
 
 pub fn look_up(folder: Path, number: Number) -> Answer {
@@ -279,11 +278,11 @@ pub fn look_up(folder: Path, number: Number) -> Answer {
   Answer {
     stories: [found.story],
     visibility: found.visibility,
-    pages_read: store.pages.pages_read,
+    pages_read: store.pager.pages_read,
   }
 }
 
 pub fn check(folder: Path) -> Summary {
   var store = open(folder, :reading)
-  audit.check(edit store.pages, store.trees.visible, store.trees.hidden, edit store.index)
+  audit.check(edit store.pager, store.trees.visible, store.trees.hidden, edit store.index)
 }

@@ -391,7 +391,7 @@ test "whichever page's write is lost, no hidden or removed story comes back" (se
 
 fn ends_in_a_spare_page() -> Bool {
   var store = open("db", :reading)
-  store.pages.spare_pages().has(store.pages.page_count - 1)
+  store.pager.spare_pages().has(store.pager.page_count - 1)
 }
 
 test "whichever page is cut off or damaged, a store that passes check takes changes" (seed: u32) {

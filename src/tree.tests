@@ -8,16 +8,16 @@ with Fs, Disk, FileInfo, FileControl = FakeDisk.new()
 fn create(capacity: Capacity) { pager.create("db", only(Tree.new(capacity).to_root())) }
 
 fn change_tree<E>(work: fn(edit Tree, edit Pager) fails E) {
-  in_transaction((edit pages, edit roots) => {
+  in_transaction((edit pager, edit roots) => {
     var tree = Tree.open(edit roots)
-    work(edit tree, edit pages)
-    tree.flush(edit pages)
+    work(edit tree, edit pager)
+    tree.flush(edit pager)
     tree.to_root()
   })
 }
 
 fn add_all(stories: [Story]) {
-  change_tree((edit tree, edit pages) => for story in stories { tree.add(edit pages, story) })
+  change_tree((edit tree, edit pager) => for story in stories { tree.add(edit pager, story) })
 }
 
 // Creates the store "db", with a tree of these stories and nothing else.
@@ -27,42 +27,46 @@ pub fn plant(capacity: Capacity, stories: [Story]) {
 }
 
 // What the file holds. `levels` has the stories' numbers, page by page, for each depth.
-data Layout { stories: List<Story> = [], levels: List<List<List<Int>>> = [], pages: List<Int> = [] }
+data Layout {
+  stories: List<Story> = [],
+  levels: List<List<List<Int>>> = [],
+  page_numbers: List<Int> = [],
+}
 
 // Reads the whole tree, and tests its rules on the stories themselves and not on what links say.
 fn layout() -> Layout {
-  var (pages, roots) = pager.open("db", :reading)
+  var (pager, roots) = pager.open("db", :reading)
   tree = Tree.open(edit roots)
   var found = Layout {}
-  if tree.root is some(root) { _ = walk(edit pages, tree.capacity, root, 0, edit found) }
+  if tree.root is some(root) { _ = walk(edit pager, tree.capacity, root, 0, edit found) }
 
   // Every page but the header is either in the tree or spare.
-  accounted = found.pages + pages.spare_pages().map(number => Int(number))
-  expect accounted.sorted() == List.filled_by(pages.page_count - 1, at => at + 1)
+  accounted = found.page_numbers + pager.spare_pages().map(number => Int(number))
+  expect accounted.sorted() == List.filled_by(pager.page_count - 1, at => at + 1)
   found.stories.sort_by(story => story.number)
   found
 }
 
 // Returns all the stories of a branch.
 fn walk(
-  edit pages: Pager,
+  edit pager: Pager,
   capacity: Int,
   link: Link,
   depth: Int,
   edit found: Layout,
 ) -> List<Story> {
-  node = read_node(edit pages, link, none)
+  node = read_node(edit pager, link, none)
   expect node.stories.size == capacity or (node.stories.size < capacity and node.links.is_empty())
   found.levels.grow_to(depth + 1, [])
   found.levels[depth].push(node.stories.map(story => Int(story.number)))
   found.stories.extend(node.stories)
-  found.pages.push(link.pointer.page)
+  found.page_numbers.push(link.pointer.page)
 
   var below = List<Story>()
   for child in node.links {
     start = (child.from.published, child.from.number)
     expect below.all(story => (story.published, story.number) < start)
-    branch = walk(edit pages, capacity, child, depth + 1, edit found)
+    branch = walk(edit pager, capacity, child, depth + 1, edit found)
     expect branch.all(story => (story.published, story.number) >= start)
     below.extend(branch)
   }
@@ -102,9 +106,9 @@ test "a page that a lost write left out of date is noticed" {
 }
 
 fn rescore(story: Story, score: Int) {
-  change_tree((edit tree, edit pages) => {
-    found = tree.find(edit pages, story.key()) else panic("the story is lost")
-    tree.rescore(edit pages, found, score)
+  change_tree((edit tree, edit pager) => {
+    found = tree.find(edit pager, story.key()) else panic("the story is lost")
+    tree.rescore(edit pager, found, score)
   })
 }
 
@@ -142,14 +146,14 @@ test "a vote that moves a story within its page writes just that page and those 
   writes_before = Disk.write_at.calls.size
   rescore(story_at(8, 8, 20), 35)
   written = Disk.write_at.calls[writes_before..].map(call => call.args.at)
-  (top, leaf) = (before.pages[0] * page.size, before.pages[2] * page.size)
+  (top, leaf) = (before.page_numbers[0] * page.size, before.page_numbers[2] * page.size)
   expect written == [0, leaf, top, 0]  // The journal is first, and the header is last.
 }
 
 test "a story that isn't there isn't found" {
   start_with_four()
-  change_tree((edit tree, edit pages) => {
-    expect tree.find(edit pages, story_at(9, each(0, 4, 99), 0).key()) is none
+  change_tree((edit tree, edit pager) => {
+    expect tree.find(edit pager, story_at(9, each(0, 4, 99), 0).key()) is none
   })
 }
 
@@ -159,11 +163,11 @@ test "the rules hold while scores change" (seed: u32, count: u8) {
   plant(3, stories)
   for _ in 0..4 {
     change_tree(
-      (edit tree, edit pages) => for _ in 0..rng.between(1, 100) {
+      (edit tree, edit pager) => for _ in 0..rng.between(1, 100) {
         edit story = stories[rng.below(stories.size)]
-        expect tree.find(edit pages, story.key()) == story
+        expect tree.find(edit pager, story.key()) == story
         score = if rng.chance(0.5) { story.score + rng.between(-1, 1) } else { rng.below(40) - 20 }
-        tree.rescore(edit pages, story, score)
+        tree.rescore(edit pager, story, score)
         story.score = score
       }
     )
@@ -196,14 +200,14 @@ test "a lopsided branch is rebuilt in other pages, and its old ones are left as 
   add_all([story_at(8, 8, 1)])
   after = layout()
   expect after.levels == [[[1, 2, 3]], [[4, 5], [6, 7, 8]]]
-  expect after.pages.all(number => not before.pages.has(number))
+  expect after.page_numbers.all(number => not before.page_numbers.has(number))
 
   // The old top page is the first to be released, and now lists the others as spare.
   expect Fs.files["db/pages"][2 * page.size..old_file.size] == old_file[2 * page.size..]
 }
 
 fn remove_all(stories: [Story]) {
-  change_tree((edit tree, edit pages) => for story in stories { tree.remove(edit pages, story) })
+  change_tree((edit tree, edit pager) => for story in stories { tree.remove(edit pager, story) })
 }
 
 test "the best story below fills a removed one's gap, and an emptied tree can be used again" {
