@@ -1,6 +1,6 @@
 // Each test forges a store whose checksums are right, as a bug in the engine would leave it.
 import system { FakeDisk }
-import ./helpers { story_at }
+import ./helpers { page_in, put_page, story_at }
 import ./page { Pointer }
 import ./store { Change }
 import ./story { Window }
@@ -23,12 +23,12 @@ fn start() {
 
 // Sets one word of a page, and seals it and the pages above it again.
 fn forge(number: PageNumber, kind: page.Kind, position: Int, value: Int) {
-  edit image = Fs.files["db/pages"][number * page.size..(number + 1) * page.size]
-  var stored = page.unseal(Pointer { page: number }, kind, copy image)
+  image = page_in(Fs.files["db/pages"], number)
+  var stored = page.unseal(Pointer { page: number }, kind, image)
   var words = List.filled_by(page.max_words, _ => stored.next())
   words[position] = value
   sealed = page.seal(number, kind, words)
-  image.copy_from(sealed)
+  put_page(edit Fs.files["db/pages"], number, sealed)
   pointer = page.pointer_to(number, sealed).word()
   if number == leaf_page { forge(top_page, :stories, 11, pointer) }
   if number == top_page { forge(header, :header, 5, pointer) }

@@ -1,5 +1,6 @@
 // Helpers that several modules' tests share.
 import random
+import ./page
 import ./story { Number, Story, Window }
 
 pub fn second(count: Int) -> Moment { Moment.from_seconds(count) }
@@ -11,6 +12,14 @@ pub fn story_at(number: Number, seconds: Int, score: Int) -> Story {
 pub fn seconds_window(from: Int, before: Int) -> Window {
   Window { from: second(from), before: second(before) }
 }
+
+pub fn page_in(file: [u8], number: Int) -> List<u8> { copy file[number * page.size..][..page.size] }
+
+pub fn put_page(edit file: List<u8>, number: Int, image: [u8]) {
+  file[number * page.size..][..page.size].copy_from(image)
+}
+
+pub fn page_count_of(file: [u8]) -> Int { file.size / page.size }
 
 // Few times and few scores, so that there are many ties.
 pub fn random_stories(edit rng: random.Rng, count: Size) -> List<Story> {

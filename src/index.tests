@@ -1,6 +1,6 @@
 import random
 import system { FakeDisk }
-import ./helpers { second }
+import ./helpers { page_count_of, second }
 import ./pager { in_transaction, only }
 
 with Fs, Disk, FileInfo, FileControl = FakeDisk.new()
@@ -37,8 +37,6 @@ fn find_all(capacity: Capacity, numbers: [Number]) -> List<Key> {
   numbers.filter_map(number => index.find(edit pager, number))
 }
 
-fn page_count() -> Int { Fs.files["db/pages"].size / page.size }
-
 test "just the numbers that were added are found" (seed: u32, count: u8) {
   var rng = random.new(seed)
   candidates = List.filled_by(300, at => Number(at)) + [Number(Int.max_value())]
@@ -55,7 +53,7 @@ test "rising numbers fill their pages, and falling ones fill half" {
   create()
   add_all(max_stories, numbers)
   expect find_all(max_stories, numbers).size == numbers.size
-  expect page_count() == if is_rising { 12 } else { 21 }
+  expect page_count_of(Fs.files["db/pages"]) == if is_rising { 12 } else { 21 }
 }
 
 // The index has to have just these numbers, in no more pages and levels than they call for.

@@ -4,11 +4,13 @@ import server/scenarios {
   CommandResult, check_all_or_nothing, check_concurrent, read_file_bytes, run_command,
   set_disk_fault, start_command, write_file,
 }
-import ./helpers
+import ./helpers { page_in, put_page }
+
+fn with_no_store(scene: fn()) { scenarios.run(main, autostart: false, scene) }
 
 // Runs a test on a store whose pages hold three stories, so that these five need two levels.
 fn with_store(scene: fn()) {
-  scenarios.run(main, autostart: false, () => {
+  with_no_store(() => {
     succeed("db init --per-page 3")
     succeed("db add 1 2027-02-20T12:00:00Z 500")
     succeed("db add 2 2027-02-28T12:00:00Z 90")
@@ -23,6 +25,10 @@ fn succeed(command: Str) { expect run_command(command) == CommandResult {} }
 
 fn failure(exit_code: Int, message: Str) -> CommandResult {
   CommandResult { exit_code, stderr: "stories: {message}\n" }
+}
+
+fn stored_pages() -> List<u8> {
+  read_file_bytes("db/pages") else panic("the store has no pages")
 }
 
 // Returns the numbers of the stories that `top` lists.
@@ -60,7 +66,7 @@ test "a window is the last hour, day or any other span" with scenarios {
 }
 
 test "times are kept to the microsecond in any zone, and scores have 64 bits" with scenarios {
-  scenarios.run(main, autostart: false, () => {
+  with_no_store(() => {
     succeed("db init --per-page 3")
     batch = """
       \u{feff}add 1 2027-01-07T07:30:00Z 9223372036854775807
@@ -156,7 +162,7 @@ test "a hidden story takes votes, and comes back where its present score puts it
 }
 
 test "batches hide, bring back and remove stories, whole or not at all" with scenarios {
-  scenarios.run(main, autostart: false, () => {
+  with_no_store(() => {
     succeed("db init")
     first = """
       add 1 2027-01-07T08:00:00Z 40
@@ -197,7 +203,7 @@ test "batches hide, bring back and remove stories, whole or not at all" with sce
 }
 
 test "put adds a story or replaces its time and score, in order with other lines" with scenarios {
-  scenarios.run(main, autostart: false, () => {
+  with_no_store(() => {
     succeed("db init")
     first = """
       add 1 2027-01-07T08:00:00Z 40
@@ -262,7 +268,7 @@ test "a hidden story takes a put's time and score, and stays hidden" with scenar
 }
 
 test "put leaves a hidden story hidden, and adds a removed one again" with scenarios {
-  scenarios.run(main, autostart: false, () => {
+  with_no_store(() => {
     succeed("db init")
     batch = """
       add 1 2027-01-07T08:00:00Z 40
@@ -372,17 +378,17 @@ fn cut_off_at(line_number: Int) -> CommandResult {
 }
 
 test "a batch that's cut off in a line is refused, and can be sent again" with scenarios {
-  scenarios.run(main, autostart: false, () => {
+  with_no_store(() => {
     succeed("db init")
     adds = "add 1 2027-01-07T08:00:00Z 40\n\nadd 2 2027-01-07T08:30:00Z 50\r\n"
     expect run_command("db apply", input: adds) == CommandResult {}
 
-    before = read_file_bytes("db/pages")
+    before = stored_pages()
     expect run_command("db apply", input: "vote 2 5\nvote 1 12") == cut_off_at(2)
     expect run_command("db apply", input: "vote 9 1\n\nvote 1 120\r") == cut_off_at(3)
     expect run_command("db apply", input: "vote 2 5\nadd 3 2027-01-0") == cut_off_at(2)
     expect run_command("db apply", input: "vote 2 5\n  ") == cut_off_at(2)
-    expect read_file_bytes("db/pages") == before
+    expect stored_pages() == before
 
     expect run_command("db apply", input: "vote 1 120\n") == CommandResult {}
     expect run_command("db top").stdout == "1 2027-01-07T08:00:00Z 160\n2 2027-01-07T08:30:00Z 50\n"
@@ -452,10 +458,10 @@ test "wherever a batch is cut off, just its whole lines are made, or nothing cha
   piece_size: PieceSize,
 ) with scenarios {
   set_time_limit(120s)
-  scenarios.run(main, autostart: false, () => {
+  with_no_store(() => {
     succeed("db init")
     succeed("db add 1 0 40")
-    before = read_file_bytes("db/pages") else panic("the store has no pages")
+    before = stored_pages()
 
     var stories: List<Story> = [helpers.story_at(1, 0, 40)], sent = ""
     for at, line in lines {
@@ -463,7 +469,7 @@ test "wherever a batch is cut off, just its whole lines are made, or nothing cha
       sent.add(line.send(edit stories))
       for cut in line_start + 1..sent.size {
         expect apply_in_pieces(sent.bytes[..cut], piece_size) == cut_off_at(at + 1)
-        expect read_file_bytes("db/pages") == before and read_file_bytes("db/journal") is none
+        expect stored_pages() == before and read_file_bytes("db/journal") is none
       }
 
       expect apply_in_pieces(sent, piece_size) == CommandResult {}
@@ -507,8 +513,10 @@ test "check describes a sound store" with scenarios {
 
 test "a damaged page is reported, and no part of an answer is printed" with scenarios {
   with_store(() => {
-    var pages = read_file_bytes("db/pages") else panic("the store has no pages")
-    pages[3 * page.size + 40] ^= 1
+    var pages = stored_pages()
+    var damaged = page_in(pages, 3)
+    damaged[40] ^= 1
+    put_page(edit pages, 3, damaged)
     write_file("db/pages", pages)
     expect run_command("db top") == failure(4, "page 3 is damaged: its checksum is wrong")
     expect run_command("db vote 5 1") == failure(4, "page 3 is damaged: its checksum is wrong")
@@ -529,7 +537,7 @@ test "a damaged journal, or a format from a later version, stops every command" 
 }
 
 test "a damaged journal is reported even if the header is damaged too" with scenarios {
-  scenarios.run(main, autostart: false, () => {
+  with_no_store(() => {
     write_file("db/pages", "not a header\n")
     write_file("db/journal", "not a journal\n")
     for command in ["db vote 1 1", "db top"] {
@@ -539,21 +547,21 @@ test "a damaged journal is reported even if the header is damaged too" with scen
 }
 
 test "init is refused beside a journal, whatever it holds" with scenarios {
-  scenarios.run(main, autostart: false, () => {
+  with_no_store(() => {
     write_file("db/journal", "left behind\n")
     expect run_command("db init") == failure(1, "db already has a store")
   })
 }
 
 test "a vote that the disk lost is reported, and the old score isn't printed" with scenarios {
-  scenarios.run(main, autostart: false, () => {
+  with_no_store(() => {
     succeed("db init --per-page 3")
     batch = List.filled_by(6, at => "add {at + 1} {at + 1} {90 - 10 * at}\n").join("")
     expect run_command("db apply", input: batch) == CommandResult {}
-    before = read_file_bytes("db/pages") else panic("the store has no pages")
+    before = stored_pages()
     succeed("db vote 6 15")
-    var pages = read_file_bytes("db/pages") else panic("the store has no pages")
-    pages[3 * page.size..4 * page.size].copy_from(before[3 * page.size..4 * page.size])
+    var pages = stored_pages()
+    put_page(edit pages, 3, page_in(before, 3))
     write_file("db/pages", pages)
 
     message = "page 3 is damaged: it and the page that leads to it are from different changes"
@@ -568,6 +576,13 @@ table FailedSync | good_syncs: Int | exit_code: Int | message: Str              
   of_journal     | 0               | 3              | "db/journal"                                       | "1 2 3 4 5"
   of_folder      | 1               | 5              | "the change was made, but a power cut may undo it" | "1 2 3 5 4"
   of_pages       | 2               | 0              | "the change is saved, but only in the journal so far" | "1 2 3 5 4"
+}
+
+// Runs a vote whose last sync fails, so that its journal stays.
+fn leave_in_journal(vote: Str) {
+  set_disk_fault(:error_after(FailedSync.of_pages.good_syncs))
+  expect run_command(vote).exit_code == 0
+  set_disk_fault(:ok)
 }
 
 test "when the disk fails, the exit code says whether the vote counted" with scenarios {
@@ -587,7 +602,7 @@ test "when the disk fails, the exit code says whether the vote counted" with sce
 }
 
 test "an init whose last sync fails doesn't say that it made no store" with scenarios {
-  scenarios.run(main, autostart: false, () => {
+  with_no_store(() => {
     set_disk_fault(:error_after(2))
     outcome = run_command("db init")
     set_disk_fault(:ok)
@@ -598,42 +613,34 @@ test "an init whose last sync fails doesn't say that it made no store" with scen
 
 test "a journal isn't used with pages that were restored from a backup" with scenarios {
   with_store(() => {
-    backup = read_file_bytes("db/pages") else panic("the store has no pages")
+    backup = stored_pages()
     succeed("db add 6 0 0")
-
-    // This vote is left in the journal.
-    set_disk_fault(:error_after(FailedSync.of_pages.good_syncs))
-    expect run_command("db vote 1 1").exit_code == 0
-    set_disk_fault(:ok)
-
+    leave_in_journal("db vote 1 1")
     write_file("db/pages", backup)
     for command in ["db vote 1 1", "db top -n 1", "db show 1", "db check"] {
       outcome = run_command(command)
-      expect read_file_bytes("db/pages") == backup
+      expect stored_pages() == backup
       expect outcome == failure(4, "the journal and the file of pages don't belong together")
     }
   })
 }
 
 test "another store's journal isn't believed beside a damaged header" with scenarios {
-  scenarios.run(main, autostart: false, () => {
+  with_no_store(() => {
     for command in ["first init", "first add 1 1 10", "db init", "db add 2 2 20"] {
       succeed(command)
     }
 
-    set_disk_fault(:error_after(FailedSync.of_pages.good_syncs))
-    expect run_command("first vote 1 1").exit_code == 0
-    set_disk_fault(:ok)
-
+    leave_in_journal("first vote 1 1")
     foreign = read_file_bytes("first/journal") else panic("the vote left no journal")
-    var pages = read_file_bytes("db/pages") else panic("the store has no pages")
+    var pages = stored_pages()
     pages[100] ^= 1
     write_file("db/journal", foreign)
     write_file("db/pages", pages)
     for command in ["db top", "db vote 2 1"] {
       expect run_command(command)
         == failure(4, "the journal and the file of pages don't belong together")
-      expect read_file_bytes("db/pages") == pages and read_file_bytes("db/journal") == foreign
+      expect stored_pages() == pages and read_file_bytes("db/journal") == foreign
     }
   })
 }
@@ -648,7 +655,7 @@ test "a reader that goes away ends the tool with 141" with scenarios {
 
 // Runs a test on four levels of pages, with some spare ones. Story N has the score 100 - N.
 fn with_deep_store(scene: fn()) {
-  scenarios.run(main, autostart: false, () => {
+  with_no_store(() => {
     succeed("db init --per-page 3")
     for numbers in [List.filled_by(8, at => at + 1), List.filled_by(12, at => at + 9)] {
       batch = numbers.map(number => "add {number} {number} {100 - number}\n").join("")
@@ -710,7 +717,7 @@ test "whatever fails as a put moves a story in time, it's there just once" with 
 }
 
 test "whatever fails during init, there's an empty store or none" with scenarios {
-  scenarios.run(main, autostart: false, () => check_all_or_nothing("db init", reads: whole_state))
+  with_no_store(() => check_all_or_nothing("db init", reads: whole_state))
 }
 
 // The test pauses one of these at each of its file operations in turn, and runs another meanwhile.
@@ -743,7 +750,7 @@ test "an importer and someone else at the same story act as if they took turns" 
 }
 
 test "only one of two inits at once succeeds" with scenarios {
-  scenarios.run(main, autostart: false, () => check_concurrent("db init", "db init --per-page 3"))
+  with_no_store(() => check_concurrent("db init", "db init --per-page 3"))
 }
 
 test "votes that arrive at the same time all count" with scenarios {
@@ -913,9 +920,7 @@ test "a vote that's suspended as it waits doesn't stop the front page" with scen
 
 test "a query waits its turn, and reads a journal, without permission to write" with scenarios {
   with_store(() => {
-    set_disk_fault(:error_after(FailedSync.of_pages.good_syncs))
-    expect run_command("db vote 1 1").exit_code == 0
-    set_disk_fault(:ok)
+    leave_in_journal("db vote 1 1")
     show = scenarios.main_host()
       .run_function(
         () => {

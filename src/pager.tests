@@ -1,6 +1,8 @@
 import io
 import system { FakeDisk }
 import tasks
+import ./helpers { page_in, put_page }
+import ./journal { journal_of }
 
 with Fs, Disk, FileInfo, FileControl = FakeDisk.new()
 
@@ -92,13 +94,18 @@ test "a power cut at any step leaves the old pages or the new ones" {
   expect stored_values() == survived.map(value => value + 1) + [40]
 }
 
+// Does what a commit does until its journal is saved, as if it were killed then.
+fn Pager.commit_without_copying(edit self, roots: Roots) {
+  @journaled[0] = seal_header(@page_count, no_list, roots)
+  journal.save(@folder, Origin { base: @base.values() }, @journaled)
+}
+
 // Leaves a change that's in the journal, and not yet in the file of pages.
 fn leave_a_journal() {
   start_with_two_pages()
   var (pager, _) = open("db", :changing)
   pager.write(2, :index, [77])
-  pager.journaled[0] = seal_header(pager.page_count, no_list, listing([1, 2]))
-  journal.save(pager.folder, Origin { base: pager.base.values() }, pager.journaled)
+  pager.commit_without_copying(listing([1, 2]))
 }
 
 test "a reader sees an unfinished change, and the next writer finishes it" {
@@ -129,8 +136,7 @@ test "a journal is finished if its change wrote more new pages than a base lists
   var (pager, _) = open("db", :changing)
   page_numbers = List.filled_by(page.max_words + 1, _ => pager.allocate())
   for number in page_numbers { pager.write(number, :index, [number]) }
-  pager.journaled[0] = seal_header(pager.page_count, no_list, listing([page_numbers.size]))
-  journal.save(pager.folder, Origin { base: pager.base.values() }, pager.journaled)
+  pager.commit_without_copying(listing([page_numbers.size]))
   _ = take pager
   expect add_one_and_append(30) is none
   expect stored_values() == [page_numbers.size + 1, 30]
@@ -138,9 +144,9 @@ test "a journal is finished if its change wrote more new pages than a base lists
 
 test "a journal in the base-only layout is finished, even if the base fills its page" {
   leave_a_journal()
-  header = page.pointer_to(0, Fs.files["db/pages"][..page.size])
+  header = page.pointer_to(0, page_in(Fs.files["db/pages"], 0))
   words = [page.max_words - 1].list() + List.filled(page.max_words - 1, header.word())
-  Fs.files["db/journal"][..page.size].copy_from(page.seal(0, :journal_base, words))
+  put_page(edit Fs.files["db/journal"], 0, page.seal(0, :journal_base, words))
   expect add_one_and_append(30) is none
   expect stored_values() == [12, 78, 30]
 }
@@ -149,10 +155,8 @@ test "a journal that a power cut brought back mends the header, though a spare p
   create("db", listing([]))
   var (first, _) = open("db", :changing)
   for number in List.filled_by(3, _ => first.allocate()) { first.release(number) }
-  FileControl.remove_in.answer_next(:failed(:other))
-  expect first.commit(listing([])) is not none
+  removed = journal_of(() => first.commit(listing([])))
   _ = take first
-  removed = Fs.files.swap_remove("db/journal") else panic("the journal was removed")
 
   var (second, _) = open("db", :changing)
   second.write(second.allocate(), :index, [99])
@@ -270,7 +274,7 @@ test "a list of spare pages that a lost write left out of date isn't used" {
 
   // It once listed the pages that are now in use.
   stale = page.seal(list, :spare_list, [0, 2, 3, 4])
-  Fs.files["db/pages"][list * page.size..(list + 1) * page.size].copy_from(stale)
+  put_page(edit Fs.files["db/pages"], list, stale)
   expect add_one_and_append(30) fails Damaged { page: list, problem: :out_of_date }
   expect stored_values() == [11, 20]
 }

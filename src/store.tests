@@ -2,8 +2,10 @@ import io
 import random
 import system { FakeDisk }
 import tasks
-import ./helpers { random_stories, seconds_window, sort_whole_window, story_at }
-import ./journal { JournalError, Unconfirmed }
+import ./helpers {
+  page_count_of, page_in, put_page, random_stories, seconds_window, sort_whole_window, story_at,
+}
+import ./journal { JournalError, Unconfirmed, journal_of }
 import ./page { Damaged }
 
 with Fs, Disk, FileInfo, FileControl = FakeDisk.new()
@@ -78,7 +80,7 @@ fn expect_like_the_model(edit model: Model, changes: [Change]) {
   summary = check("db")
   expect summary.stories == model.stories.size and summary.hidden_stories == model.hidden.size
   expect 1 + summary.tree_pages + summary.index_pages + summary.spare_pages
-    == Fs.files["db/pages"].size / page.size
+    == page_count_of(Fs.files["db/pages"])
 }
 
 test "any changes, however extreme, do what they do to a plain list" (changes: List<Change>) {
@@ -294,11 +296,7 @@ fn history(edit rng: random.Rng) -> List<Version> {
 
     changes.push(:vote(4 * rng.below(6), 1))
     model = after_batch(model, changes) else panic("the changes are all allowed")
-
-    // The journal's removal fails, so that there's a copy of it to keep.
-    FileControl.remove_in.answer_next(:failed(:other))
-    expect apply("db", changes) is not none
-    journal = Fs.files.swap_remove("db/journal") else panic("the journal was removed")
+    journal = journal_of(() => apply("db", changes))
     expect_same_tops(model, Window {}, 1 << 50)
     expect check("db").stories == model.stories.size
     images = Fs.files["db/pages"].chunks(page.size).map(image => copy image)
@@ -336,7 +334,7 @@ test "whichever page's write is lost, no answer mixes an old page with new ones"
     for number, stale in earlier.images {
       if stale == latest.images[number] { continue }
       Fs.files["db/pages"] = latest.file()
-      Fs.files["db/pages"][number * page.size..(number + 1) * page.size].copy_from(stale)
+      put_page(edit Fs.files["db/pages"], number, stale)
 
       // Nothing points to the header, so an old one may lead to the whole of an earlier store.
       expect_right_or_reported(if number == 0 { earlier.stories } else { latest.stories })
@@ -351,9 +349,9 @@ test "whichever page's write is lost, no answer mixes an old page with new ones"
 test "a change that finds the header out of date doesn't cut off the newer pages" {
   create("db", 3)
   expect apply("db", [:add(story_at(0, 0, 0))]) is none
-  stale = copy Fs.files["db/pages"][..page.size]
+  stale = page_in(Fs.files["db/pages"], 0)
   expect apply("db", List.filled_by(9, at => Change.add(story_at(at + 1, at, 0)))) is none
-  Fs.files["db/pages"][..page.size].copy_from(stale)
+  put_page(edit Fs.files["db/pages"], 0, stale)
   size = Fs.files["db/pages"].size
   expect apply("db", [:vote(0, 1)]) fails Damaged { .. }
   expect Fs.files["db/pages"].size == size
@@ -363,9 +361,9 @@ test "a change finds the header out of date, even if only hidden stories have ch
   create("db", 3)
   adds = List.filled_by(7, at => Change.add(story_at(at, at, 0)))
   expect apply("db", adds + List.filled_by(6, at => Change.hide(at + 1))) is none
-  stale = copy Fs.files["db/pages"][..page.size]
+  stale = page_in(Fs.files["db/pages"], 0)
   expect apply("db", [:vote(6, 1)]) is none
-  Fs.files["db/pages"][..page.size].copy_from(stale)
+  put_page(edit Fs.files["db/pages"], 0, stale)
   before = copy Fs.files
   expect apply("db", [:vote(0, 1)]) fails Damaged { problem: :out_of_date, .. }
   expect Fs.files == before
@@ -380,9 +378,9 @@ test "whichever page's write is lost, no hidden or removed story comes back" (se
   changes: List<Change> = [:hide(rng.below(20)), :unhide(rng.below(20)), :remove(rng.below(20))]
   expect_like_the_model(edit model, changes)
   latest = copy Fs.files["db/pages"]
-  for start in page.size..earlier.size by page.size {
+  for number in 1..page_count_of(earlier) {
     Fs.files["db/pages"] = latest
-    Fs.files["db/pages"][start..start + page.size].copy_from(earlier[start..start + page.size])
+    put_page(edit Fs.files["db/pages"], number, page_in(earlier, number))
     expect_same_tops(model, Window {}, 20) catch Damaged(_) {
       expect check("db") fails Damaged { .. }
     }
@@ -461,7 +459,7 @@ fn Harm.applied(self, edit rng: random.Rng, before: [u8], after: [u8]) -> List<u
 
 // Returns the journal in the base-only layout, which has no top pages.
 fn Version.base_only_journal(self) -> List<u8> {
-  var base = page.unseal(page.Pointer { page: 0 }, :journal_base, copy @journal[..page.size])
+  var base = page.unseal(page.Pointer { page: 0 }, :journal_base, page_in(@journal, 0))
   count = base.next()
   words = [count].list() + List.filled_by(count, _ => base.next())
   concat([page.seal(0, :journal_base, words), @journal[page.size..]])
@@ -499,7 +497,7 @@ test "however a header is damaged, a journal isn't used with another store or co
     for restored in versions + others {
       var file = restored.file()
       is_right_file = is_accepted(changed, changed.journal, file)
-      file[..page.size].copy_from(harm.applied(edit rng, restored.images[0], restored.images[0]))
+      put_page(edit file, 0, harm.applied(edit rng, restored.images[0], restored.images[0]))
       expect is_accepted(changed, changed.journal, file) == is_right_file
 
       // With no top pages to go by, the header's kind and number have to be legible.
@@ -521,7 +519,7 @@ test "however a power cut tears the pages that a journal replaces, it mends them
         number = page.number_of(image) else panic("the journal is sound")
         harm = if number == 0 { header_harm } else { Harm.all[rng.below(Harm.all.size)] }
         torn = harm.applied(edit rng, before.images[number], image)
-        file[number * page.size..(number + 1) * page.size].copy_from(torn)
+        put_page(edit file, number, torn)
       }
 
       expect is_accepted(changed, changed.journal, file)
@@ -537,8 +535,8 @@ fn leave_a_rescoring(count: Size) {
   adds = List.filled_by(count, at => Change.add(story_at(at, at, -at)))
   expect apply("db", adds + List.filled_by(count / 10, at => Change.hide(10 * at))) is none
   before = copy Fs.files["db/pages"]
-  FileControl.remove_in.answer_next(:failed(:other))
-  expect apply("db", List.filled_by(count, at => Change.vote(at, 1))) is not none
+  votes = List.filled_by(count, at => Change.vote(at, 1))
+  Fs.files["db/journal"] = journal_of(() => apply("db", votes))
   Fs.files["db/pages"] = before
 }
 

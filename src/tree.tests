@@ -1,6 +1,6 @@
 import random
 import system { FakeDisk }
-import ./helpers { random_stories, story_at }
+import ./helpers { page_in, put_page, random_stories, story_at }
 import ./pager { in_transaction, only }
 
 with Fs, Disk, FileInfo, FileControl = FakeDisk.new()
@@ -98,9 +98,9 @@ test "every story that's added is held once, below all that outrank it" (seed: u
 
 test "a page that a lost write left out of date is noticed" {
   plant(3, [story_at(1, 10, 5)])
-  stale = copy Fs.files["db/pages"][page.size..]
+  stale = page_in(Fs.files["db/pages"], 1)
   add_all([story_at(2, 10, 1)])
-  Fs.files["db/pages"][page.size..].copy_from(stale)
+  put_page(edit Fs.files["db/pages"], 1, stale)
   expect layout() fails Damaged { page: 1, problem: :out_of_date }
   expect add_all([story_at(3, 10, 1)]) fails Damaged { page: 1, problem: :out_of_date }
 }
