@@ -1,6 +1,5 @@
 import io
 import system { FakeDisk }
-import tasks
 import ./helpers { page_in, put_page }
 import ./journal { journal_of }
 
@@ -24,7 +23,7 @@ fn listing(page_numbers: [Int]) -> Roots {
   only(Root { words: [page_numbers.size].list() + page_numbers, top_page: none })
 }
 
-fn add_one_and_append(value: Int) -> io.Error? {
+pub fn add_one_and_append(value: Int) -> io.Error? {
   var (pager, roots) = open("db", :changing)
   var page_numbers = List.filled_by(roots.next(), _ => Int(roots.next_page()))
   for number in page_numbers {
@@ -46,7 +45,7 @@ fn stored_values() -> List<Int> {
   })
 }
 
-fn start_with_two_pages() {
+pub fn start_with_two_pages() {
   create("db", listing([]))
   for value in [10, 20] { expect add_one_and_append(value) is none }
 }
@@ -311,24 +310,4 @@ test "more spare pages than one list holds are all kept, and all reused" {
   reusable = count - count.ceil_div(max_listed + 1)
   expect Set.of(List.filled_by(reusable, _ => second.allocate())).size == reusable
   expect second.page_count == count + 1 and second.allocate() == count + 1
-}
-
-test "readers that keep overlapping don't keep a writer out" {
-  start_with_two_pages()
-  start = Clock.monotonic()
-  finished = tasks.map_index(3, task => {
-    _ = tasks.sleep(20ms * task)
-    if task < 2 {
-      for _ in 0..50 {
-        _reader = open("db", :reading)
-        _ = tasks.sleep(40ms)
-      }
-    } else {
-      expect add_one_and_append(30) is none
-    }
-
-    Clock.monotonic() - start
-  })
-
-  expect finished[2] < 500ms and finished[0] >= 2s
 }
