@@ -1,7 +1,5 @@
-import io
 import system { FakeDisk }
-import ./helpers { page_in, put_page }
-import ./journal { journal_of }
+import ./helpers { put_page }
 
 with Fs, Disk, FileInfo, FileControl = FakeDisk.new()
 
@@ -19,7 +17,7 @@ pub fn in_transaction<E>(work: fn(edit Pager, edit Words) -> Root fails E) {
 }
 
 // These tests keep one number in each page. The roots are a count, and then the pages.
-fn listing(page_numbers: [Int]) -> Roots {
+pub fn listing(page_numbers: [Int]) -> Roots {
   only(Root { words: [page_numbers.size].list() + page_numbers, top_page: none })
 }
 
@@ -37,7 +35,7 @@ pub fn add_one_and_append(value: Int) -> io.Error? {
   pager.commit(listing(page_numbers))
 }
 
-fn stored_values() -> List<Int> {
+pub fn stored_values() -> List<Int> {
   var (pager, roots) = open("db", :reading)
   List.filled_by(roots.next(), _ => {
     var words = pager.read(roots.next_pointer(), :index)
@@ -94,85 +92,9 @@ test "a power cut at any step leaves the old pages or the new ones" {
 }
 
 // Does what a commit does until its journal is saved, as if it were killed then.
-fn Pager.commit_without_copying(edit self, roots: Roots) {
-  @journaled[0] = seal_header(@page_count, no_list, roots)
-  journal.save(@folder, Origin { base: @base.values() }, @journaled)
-}
-
-// Leaves a change that's in the journal, and not yet in the file of pages.
-fn leave_a_journal() {
-  start_with_two_pages()
-  var (pager, _) = open("db", :changing)
-  pager.write(2, :index, [77])
-  pager.commit_without_copying(listing([1, 2]))
-}
-
-test "a reader sees an unfinished change, and the next writer finishes it" {
-  leave_a_journal()
-  expect stored_values() == [11, 77] and Fs.files.has("db/journal")
-  expect add_one_and_append(30) is none
-  expect stored_values() == [12, 78, 30] and not Fs.files.has("db/journal")
-}
-
-test "a journal in the bare layout is finished" {
-  leave_a_journal()
-  Fs.files["db/journal"].remove_range(0, page.size)
-  expect stored_values() == [11, 77]
-  expect add_one_and_append(30) is none
-  expect stored_values() == [12, 78, 30]
-}
-
-test "a journal is finished if its copy tore the header" {
-  leave_a_journal()
-  Fs.files["db/pages"][20] ^= 1
-  expect stored_values() == [11, 77]
-  expect add_one_and_append(30) is none
-  expect stored_values() == [12, 78, 30]
-}
-
-test "a journal is finished if its change wrote more new pages than a base lists" {
-  create("db", listing([]))
-  var (pager, _) = open("db", :changing)
-  page_numbers = List.filled_by(page.max_words + 1, _ => pager.allocate())
-  for number in page_numbers { pager.write(number, :index, [number]) }
-  pager.commit_without_copying(listing([page_numbers.size]))
-  _ = take pager
-  expect add_one_and_append(30) is none
-  expect stored_values() == [page_numbers.size + 1, 30]
-}
-
-test "a journal in the base-only layout is finished, even if the base fills its page" {
-  leave_a_journal()
-  header = page.pointer_to(0, page_in(Fs.files["db/pages"], 0))
-  words = [page.max_words - 1].list() + List.filled(page.max_words - 1, header.word())
-  put_page(edit Fs.files["db/journal"], 0, page.seal(0, :journal_base, words))
-  expect add_one_and_append(30) is none
-  expect stored_values() == [12, 78, 30]
-}
-
-test "a journal that a power cut brought back mends the header, though a spare page was reused" {
-  create("db", listing([]))
-  var (first, _) = open("db", :changing)
-  for number in List.filled_by(3, _ => first.allocate()) { first.release(number) }
-  removed = journal_of(() => first.commit(listing([])))
-  _ = take first
-
-  var (second, _) = open("db", :changing)
-  second.write(second.allocate(), :index, [99])
-  _ = take second
-  Fs.files["db/journal"] = removed
-  Fs.files["db/pages"][20] ^= 1
-  expect add_one_and_append(30) is none
-  expect stored_values() == [30]
-}
-
-test "a power cut in the change after an unfinished one loses neither" {
-  leave_a_journal()
-  Disk.garbles_torn_writes = each(false, true)
-  Disk.power_loss_after = each(0..24)
-  _ = add_one_and_append(30) catch _ {}
-  Disk.restart(each(0..8))
-  expect stored_values() == [11, 77] or stored_values() == [12, 78, 30]
+pub fn commit_without_copying(edit pager: Pager, roots: Roots) {
+  pager.journaled[0] = seal_header(pager.page_count, no_list, roots)
+  journal.save(pager.folder, Origin { base: pager.base.values() }, pager.journaled)
 }
 
 test "only the pages that were in use go through the journal" {
@@ -183,42 +105,6 @@ test "only the pages that were in use go through the journal" {
   pager.write(pager.allocate(), :index, [30])
   expect pager.journaled.keys() == [2]
   expect Fs.files["db/pages"] == before + page.seal(3, :index, [30])
-}
-
-test "a store isn't created beside a journal that was left behind" {
-  leave_a_journal()
-  io.remove("db/pages")
-  before = copy Fs.files
-  expect create("db", listing([])) fails Refusal.store_exists
-  expect Fs.files == before
-}
-
-test "a change leaves alone the journal of a store that takes its folder's name" {
-  leave_a_journal()
-  io.rename("db", "next")
-  create("db", listing([]))
-  var (pager, _) = open("db", :changing)
-  io.rename("db", "previous")
-  io.rename("next", "db")
-  expect pager.commit(listing([])) is none
-  _ = take pager
-  expect stored_values() == [11, 77]
-}
-
-test "a journal that's damaged or cut short is reported, and never copied" {
-  leave_a_journal()
-  before = copy Fs.files["db/pages"]
-  match each(0..5) {
-    0 => Fs.files["db/journal"][100] ^= 1
-    1 => Fs.files["db/journal"].truncate(page.size)
-    2 => Fs.files["db/journal"].truncate(page.size + 1)
-    3 => Fs.files["db/journal"].truncate(2 * page.size)
-    else => Fs.files["db/journal"].clear()
-  }
-
-  expect stored_values() fails journal.JournalError.damaged
-  expect add_one_and_append(30) fails journal.JournalError.damaged
-  expect Fs.files["db/pages"] == before
 }
 
 test "a file that's cut short, or from another version, is refused" {

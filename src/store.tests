@@ -1,19 +1,19 @@
 import io
 import random
 import system { FakeDisk }
-import tasks
 import ./helpers {
   page_count_of, page_in, put_page, random_stories, seconds_window, sort_whole_window, story_at,
 }
-import ./journal { JournalError, Unconfirmed, journal_of }
+import ./history
+import ./journal { Unconfirmed }
 import ./page { Damaged }
 
 with Fs, Disk, FileInfo, FileControl = FakeDisk.new()
 
-fn everything() -> List<Story> { top("db", Window {}, 1 << 50).stories }
+pub fn everything() -> List<Story> { top("db", Window {}, 1 << 50).stories }
 
 // The model of a store: a plain list, and the numbers of those that are hidden.
-data Model { stories: List<Story> = [], hidden: Set<Number> = Set() }
+pub data Model { stories: List<Story> = [], hidden: Set<Number> = Set() }
 
 fn Model.position(self, number: Number) -> Int? {
   @stories.find_where(story => story.number == number)
@@ -24,7 +24,7 @@ fn Model.visibility(self, story: Story) -> Visibility {
 }
 
 // Returns none if the batch has to be refused.
-fn after_batch(model: Model, changes: [Change]) -> Model? {
+pub fn after_batch(model: Model, changes: [Change]) -> Model? {
   var after = copy model
   for change in changes {
     match change {
@@ -59,7 +59,7 @@ fn after_batch(model: Model, changes: [Change]) -> Model? {
   after
 }
 
-fn expect_same_tops(model: Model, window: Window, limit: Size) {
+pub fn expect_same_tops(model: Model, window: Window, limit: Size) {
   for visibility in Visibility.all {
     stories = model.stories.filter(story => model.visibility(story) == visibility)
     answer = top("db", window, limit, visibility)
@@ -279,33 +279,6 @@ test "the pages that a query reports are those that it read from the file" {
   expect answer.pages_read == Disk.read_at.calls.size - reads_before
 }
 
-// `journal` is the one that led to this version.
-data Version { stories: List<Story>, images: List<List<u8>>, journal: List<u8> }
-
-fn Version.file(self) -> List<u8> { @images.flat_map(image => image) }
-
-// Makes changes that split the index, rebuild branches and reuse spare pages. Returns the store as
-// each of them left it.
-fn history(edit rng: random.Rng) -> List<Version> {
-  create("db", 3)
-  var model = Model {}, versions = List<Version>()
-  for round in 0..5 {
-    var changes = List.filled_by(if round < 4 { 6 } else { 0 }, at => {
-      Change.add(story_at(4 * at + round, 6 * round + at, rng.below(9)))
-    })
-
-    changes.push(:vote(4 * rng.below(6), 1))
-    model = after_batch(model, changes) else panic("the changes are all allowed")
-    journal = journal_of(() => apply("db", changes))
-    expect_same_tops(model, Window {}, 1 << 50)
-    expect check("db").stories == model.stories.size
-    images = Fs.files["db/pages"].chunks(page.size).map(image => copy image)
-    versions.push(Version { stories: model.stories, images, journal })
-  }
-
-  versions
-}
-
 // Each call has to report a damaged page, or else answer as if the store had just these stories.
 fn expect_right_or_reported(stories: [Story]) {
   ranking = sort_whole_window(stories, Window {}, stories.size)
@@ -328,7 +301,7 @@ fn expect_made_or_untouched(changes: [Change]) {
 
 test "whichever page's write is lost, no answer mixes an old page with new ones" (seed: u32) {
   var rng = random.new(seed)
-  versions = history(edit rng)
+  versions = history.make(edit rng)
   latest = try versions.last()
   for earlier in versions {
     for number, stale in earlier.images {
@@ -411,167 +384,6 @@ test "whichever page is cut off or damaged, a store that passes check takes chan
       _ = check("db") catch Damaged(_) { continue }
       expect apply("db", votes + [Change.add(story_at(count, count, 0))]) is none
       expect check("db").stories == count + 1
-    }
-  }
-}
-
-test "whichever copy of the pages a journal is beside, it's finished or nothing is touched" (
-  seed: u32,
-) {
-  var rng = random.new(seed)
-  versions = history(edit rng)
-  for change, changed in versions {
-    for copied, restored in versions {
-      Fs.files["db/pages"] = restored.file()
-      Fs.files["db/journal"] = changed.journal
-      listed = some(everything()) catch JournalError.foreign { none }
-      is_finished = (apply("db", []) is none) catch JournalError.foreign { false }
-
-      // A copy from just before a change will do, if the change wrote no page outside its journal.
-      expect is_finished == (copied == change) or copied == change - 1
-      if is_finished {
-        expect listed == sort_whole_window(changed.stories, Window {}, changed.stories.size)
-        expect Fs.files["db/pages"] == changed.file()
-      } else {
-        expect listed is none
-        expect Fs.files["db/pages"] == restored.file() and Fs.files["db/journal"] == changed.journal
-      }
-    }
-  }
-}
-
-// What may be left of a page that was being written, or that has gone bad.
-type Harm = flipped_bit | new_then_old | old_then_new | garbled_end | zeroed | garbled
-
-fn Harm.applied(self, edit rng: random.Rng, before: [u8], after: [u8]) -> List<u8> {
-  // A header's words are all near its start.
-  at = rng.below(rng.choice([8, 200, page.size]) else panic("there's a choice"))
-  noise = List.filled_by(page.size, _ => u8(rng.below(256)))
-  match self {
-    :flipped_bit => concat([before[..at], [before[at] ^ 1], before[at + 1..]])
-    :new_then_old => concat([after[..at], before[at..]])
-    :old_then_new => concat([before[..at], after[at..]])
-    :garbled_end => concat([after[..max(at, 4)], noise[max(at, 4)..]])
-    :zeroed => List.filled(page.size, u8(0))
-    :garbled => noise
-  }
-}
-
-// Returns the journal in the base-only layout, which has no top pages.
-fn Version.base_only_journal(self) -> List<u8> {
-  var base = page.unseal(page.Pointer { page: 0 }, :journal_base, page_in(@journal, 0))
-  count = base.next()
-  words = [count].list() + List.filled_by(count, _ => base.next())
-  concat([page.seal(0, :journal_base, words), @journal[page.size..]])
-}
-
-// Returns whether a query and a change accept the journal. If so, they have to find the whole store
-// that it was written for, and if not, they mustn't touch anything.
-fn is_accepted(changed: Version, journal: [u8], file: [u8]) -> Bool {
-  Fs.files["db/pages"] = file
-  Fs.files["db/journal"] = journal
-  before = copy Fs.files
-  listed = everything() catch JournalError.foreign {
-    expect apply("db", [:vote(0, 1)]) fails JournalError.foreign
-    expect Fs.files == before
-    return false
-  }
-
-  expect listed == sort_whole_window(changed.stories, Window {}, changed.stories.size)
-  expect apply("db", []) is none
-  expect Fs.files["db/pages"] == changed.file()
-  true
-}
-
-test "however a header is damaged, a journal isn't used with another store or copy" (
-  seed: u32,
-  harm: Harm,
-) {
-  var rng = random.new(seed)
-  versions = history(edit rng)
-  io.remove("db/pages")
-
-  // This store has the same stories, with other scores.
-  others = history(edit rng)
-  for changed in versions {
-    for restored in versions + others {
-      var file = restored.file()
-      is_right_file = is_accepted(changed, changed.journal, file)
-      put_page(edit file, 0, harm.applied(edit rng, restored.images[0], restored.images[0]))
-      expect is_accepted(changed, changed.journal, file) == is_right_file
-
-      // With no top pages to go by, the header's kind and number have to be legible.
-      if file[4..16] == restored.images[0][4..16] {
-        expect is_accepted(changed, changed.base_only_journal(), file) == is_right_file
-      }
-    }
-  }
-}
-
-test "however a power cut tears the pages that a journal replaces, it mends them" (seed: u32) {
-  var rng = random.new(seed)
-  versions = history(edit rng)
-  for change in 1..versions.size {
-    (before, changed) = (versions[change - 1], versions[change])
-    for header_harm in Harm.all {
-      var file = changed.file()
-      for image in changed.journal[page.size..].chunks(page.size) {
-        number = page.number_of(image) else panic("the journal is sound")
-        harm = if number == 0 { header_harm } else { Harm.all[rng.below(Harm.all.size)] }
-        torn = harm.applied(edit rng, before.images[number], image)
-        put_page(edit file, number, torn)
-      }
-
-      expect is_accepted(changed, changed.journal, file)
-      expect is_accepted(changed, changed.base_only_journal(), file)
-    }
-  }
-}
-
-// Leaves a batch that rescored every story in the journal, and none of it in the file of pages.
-// Story N then has the score 1 - N, and every tenth one is hidden.
-fn leave_a_rescoring(count: Size) {
-  create("db", 3)
-  adds = List.filled_by(count, at => Change.add(story_at(at, at, -at)))
-  expect apply("db", adds + List.filled_by(count / 10, at => Change.hide(10 * at))) is none
-  before = copy Fs.files["db/pages"]
-  votes = List.filled_by(count, at => Change.vote(at, 1))
-  Fs.files["db/journal"] = journal_of(() => apply("db", votes))
-  Fs.files["db/pages"] = before
-}
-
-test "a small query beside a leftover journal takes a fraction of its size in memory" {
-  leave_a_rescoring(each(2000, 6000))
-  limits = tasks.Limits { memory: Fs.files["db/journal"].size / 8 }
-  for number in [0, 1, 999, 1990, 1999] {
-    visibility: Visibility = if number % 10 == 0 { :hidden } else { :visible }
-    window = seconds_window(number, 9999)
-    best = tasks.isolated(limits: limits, () => top("db", window, 1, visibility))
-    shown = tasks.isolated(limits: limits, () => look_up("db", number))
-    expect best.stories == [story_at(number, number, 1 - number)] and shown.stories == best.stories
-  }
-}
-
-test "whichever page of a journal is damaged or cut off, even a query that doesn't need it fails" (
-  seed: u32,
-) {
-  var rng = random.new(seed)
-  leave_a_rescoring(30)
-  whole = copy Fs.files["db/journal"]
-  for start in 0..whole.size by page.size {
-    at = start + rng.below(page.size)
-    flipped = concat([whole[..at], [whole[at] ^ 1], whole[at + 1..]])
-    for damaged in [
-      flipped,
-      copy whole[..start],
-      copy whole[..at],
-      concat([whole, whole[..=at % 99]]),
-    ] {
-      Fs.files["db/journal"] = damaged
-      before = copy Fs.files
-      expect top("db", Window {}, 1) fails JournalError.damaged
-      expect apply("db", []) fails JournalError.damaged
-      expect Fs.files == before
     }
   }
 }
