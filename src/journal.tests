@@ -23,7 +23,7 @@ pub fn journal_of<E>(commit: fn() -> io.Error? fails E) -> List<u8> {
 // These tests use the pager alone, with one number in each page.
 
 // Leaves a change that's in the journal, and not yet in the file of pages.
-fn leave_a_journal() {
+pub fn leave_a_journal() {
   start_with_two_pages()
   var (writer, _) = pager.open("db", :changing)
   writer.write(2, :index, [77])
@@ -87,15 +87,6 @@ test "a journal that a power cut brought back mends the header, though a spare p
   Fs.files["db/pages"][20] ^= 1
   expect add_one_and_append(30) is none
   expect stored_values() == [30]
-}
-
-test "a power cut in the change after an unfinished one loses neither" {
-  leave_a_journal()
-  Disk.garbles_torn_writes = each(false, true)
-  Disk.power_loss_after = each(0..24)
-  _ = add_one_and_append(30) catch _ {}
-  Disk.restart(each(0..8))
-  expect stored_values() == [11, 77] or stored_values() == [12, 78, 30]
 }
 
 test "a store isn't created beside a journal that was left behind" {

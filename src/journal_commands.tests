@@ -1,6 +1,7 @@
 // What commands say about a journal that they can't use. journal.tests has the engine's side.
 import server/scenarios { read_file_bytes, run_command, write_file }
-import ./main { failure, leave_in_journal, stored_pages, succeed, with_no_store, with_store }
+import ./crash_commands { leave_in_journal }
+import ./main { failure, stored_pages, succeed, with_no_store, with_store }
 import ./page
 
 test "a damaged journal, or a format from a later version, stops every command" with scenarios {

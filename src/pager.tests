@@ -72,25 +72,6 @@ test "a transaction that isn't committed changes nothing, and its pages are cut 
   expect Fs.files["db/pages"].size == 4 * page.size
 }
 
-test "a power cut at any step leaves the old pages or the new ones" {
-  start_with_two_pages()
-  Disk.garbles_torn_writes = each(false, true)
-  Disk.power_loss_after = each(0..16)
-  is_confirmed = {
-    _ = add_one_and_append(30)
-    true
-  } catch _ {
-    false
-  }
-
-  Disk.restart(each(0..8))
-
-  survived = stored_values()
-  expect survived == [12, 21, 30] or (survived == [11, 20] and not is_confirmed)
-  expect add_one_and_append(40) is none
-  expect stored_values() == survived.map(value => value + 1) + [40]
-}
-
 // Does what a commit does until its journal is saved, as if it were killed then.
 pub fn commit_without_copying(edit pager: Pager, roots: Roots) {
   pager.journaled[0] = seal_header(pager.page_count, no_list, roots)

@@ -4,9 +4,8 @@ import file_details
 import system { FakeDisk }
 import tasks
 import server/scenarios { check_concurrent, run_command, set_disk_fault, start_command }
-import ./main {
-  leave_in_journal, whole_state, with_deep_store, with_hidden, with_no_store, with_store,
-}
+import ./crash_commands { leave_in_journal }
+import ./main { whole_state, with_deep_store, with_hidden, with_no_store, with_store }
 import ./pager { add_one_and_append, start_with_two_pages }
 
 // The test pauses one of these at each of its file operations in turn, and runs another meanwhile.

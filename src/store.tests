@@ -1,8 +1,6 @@
-import io
 import random
 import system { FakeDisk }
 import ./helpers { page_count_of, random_stories, seconds_window, sort_whole_window, story_at }
-import ./journal { Unconfirmed }
 import ./page
 
 with Fs, Disk, FileInfo, FileControl = FakeDisk.new()
@@ -240,32 +238,6 @@ test "the room of stories that were removed one at a time is used by the very ne
 
   // The page that listed the spare ones has to wait for the commit.
   expect Fs.files["db/pages"].size <= size + page.size
-}
-
-fn stories_if_created() -> List<Story>? {
-  some(everything()) catch pager.Refusal.no_store { none }
-}
-
-test "whichever write or sync fails, a call fails with a disk error just if it changed nothing" {
-  steps: List<Change?> = [none, :add(story_at(1, 1, 1)), :vote(1, 1)]
-  (failing_step, failing_change) = (each(0..steps.size), each(0..16))
-  for at, step in steps[..=failing_step] {
-    before = stories_if_created()
-    if at == failing_step { Fs.failing_changes = [failing_change] }
-    is_made = {
-      if step is some(change) { _ = apply("db", [change]) } else { create("db", 3) }
-      true
-    } catch failure {
-      match failure {
-        Unconfirmed(_) => true
-        io.Error(_) => false
-        else => fail failure
-      }
-    }
-
-    Fs.failing_changes = []
-    expect is_made == (stories_if_created() != before)
-  }
 }
 
 test "the pages that a query reports are those that it read from the file" {
