@@ -13,6 +13,38 @@ const top_page = 2
 const leaf_page = 3
 const hidden_page = 4
 
+// The words of a story and of a link, in the order that node.stet writes them.
+type StoryWord = number | time | score
+type LinkWord = pointer | from_time | from_number | count | best_number | best_time | best_score
+
+// A tree's page has its counts of stories and of links, then the stories, and then the links.
+const story_count = 0
+
+fn story_word(position: Int, word: StoryWord) -> Int {
+  2 + position * StoryWord.all.size + Int(word)
+}
+
+// The top page's one link follows its three stories.
+fn leaf_link(word: LinkWord) -> Int { story_word(3, :number) + Int(word) }
+
+// The index's page has its level and its count of entries, and then a number and a time for each.
+const entry_count = 1
+
+fn entry_number(position: Int) -> Int { 2 + 2 * position }
+
+// The header has the format, the count of pages and the list of spare ones. The roots follow: the
+// visible tree's, the index's and the hidden tree's. A tree's is its capacity, whether it has a top
+// page, and the link to that. The index's is a pointer and a level.
+const page_count = 1
+const spare_list = 2
+const visible_capacity = 3
+const index_root = visible_link(:best_score) + 1
+const hidden_capacity = index_root + 2
+
+fn visible_link(word: LinkWord) -> Int { visible_capacity + 2 + Int(word) }
+
+fn hidden_link(word: LinkWord) -> Int { hidden_capacity + 2 + Int(word) }
+
 // The top page holds stories 1 to 3, and a leaf holds 4 and 5.
 fn start() {
   store.create("db", 3)
@@ -30,23 +62,23 @@ fn forge(number: PageNumber, kind: page.Kind, position: Int, value: Int) {
   sealed = page.seal(number, kind, words)
   put_page(edit Fs.files["db/pages"], number, sealed)
   pointer = page.pointer_to(number, sealed).word()
-  if number == leaf_page { forge(top_page, :stories, 11, pointer) }
-  if number == top_page { forge(header, :header, 5, pointer) }
-  if number == index_page { forge(header, :header, 12, pointer) }
-  if number == hidden_page { forge(header, :header, 16, pointer) }
+  if number == leaf_page { forge(top_page, :stories, leaf_link(:pointer), pointer) }
+  if number == top_page { forge(header, :header, visible_link(:pointer), pointer) }
+  if number == index_page { forge(header, :header, index_root, pointer) }
+  if number == hidden_page { forge(header, :header, hidden_link(:pointer), pointer) }
 }
 
 test "a story that outranks one above it is found" {
   start()
-  forge(leaf_page, :stories, 4, 100)  // story 4's score
+  forge(leaf_page, :stories, story_word(0, :score), 100)
   expect store.check("db") fails Damaged { page: leaf_page, problem: :mismatched }
-  forge(top_page, :stories, 17, 100)  // the same, in the link to it
+  forge(top_page, :stories, leaf_link(:best_score), 100)
   expect store.check("db") fails Damaged { page: top_page, problem: :out_of_order }
 }
 
 test "a story outside its branch's stretch of time is found" {
   start()
-  forge(leaf_page, :stories, 6, 0)  // story 5's time
+  forge(leaf_page, :stories, story_word(1, :time), 0)
   expect store.check("db") fails Damaged { page: leaf_page, problem: :mismatched }
 
   // A query that reads the page reports it too, and a change doesn't write it again.
@@ -56,34 +88,34 @@ test "a story outside its branch's stretch of time is found" {
 
 test "a gap that wasn't refilled is found" {
   start()
-  forge(header, :header, 3, 4)  // the capacity
+  forge(header, :header, visible_capacity, 4)
   expect store.check("db") fails Damaged { page: top_page, problem: :misshapen }
 }
 
 test "a page that's overfull is found" {
   store.create("db", 4)
   expect store.apply("db", List.filled_by(4, at => Change.add(story_at(at, at, 0)))) is none
-  forge(header, :header, 3, 3)  // the capacity
+  forge(header, :header, visible_capacity, 3)
   expect store.check("db") fails Damaged { page: top_page, problem: :misshapen }
 }
 
 test "a lopsided branch is found" {
   start()
-  forge(top_page, :stories, 14, 5)  // how many stories are in the one branch
-  forge(header, :header, 8, 8)      // and in the whole tree
+  forge(top_page, :stories, leaf_link(:count), 5)
+  forge(header, :header, visible_link(:count), 8)
   expect store.check("db") fails Damaged { page: top_page, problem: :misshapen }
 }
 
 test "a page that has lost a story is refused by queries and changes too" {
   start()
-  forge(leaf_page, :stories, 0, 1)  // the count of stories
+  forge(leaf_page, :stories, story_count, 1)
   expect store.top("db", Window {}, 5) fails Damaged { page: leaf_page, problem: :mismatched }
   expect store.apply("db", [:vote(4, 1)]) fails Damaged { page: leaf_page, problem: :mismatched }
 }
 
 test "a duplicated story is found" {
   start()
-  forge(leaf_page, :stories, 5, 2)  // story 5's number
+  forge(leaf_page, :stories, story_word(1, :number), 2)
   expect store.check("db") fails Disagreement { number: 2 }
 }
 
@@ -96,16 +128,19 @@ fn start_with_one_hidden() {
 
 test "a story that's both hidden and not is found" {
   start_with_one_hidden()
-  for at, word in [5, 5_000_000, 86] { forge(leaf_page, :stories, 5 + at, word) }
-  forge(leaf_page, :stories, 0, 2)  // how many stories are in the leaf
-  forge(top_page, :stories, 14, 2)  // and in its branch
-  forge(header, :header, 8, 5)      // and in the whole tree
+  for at, value in [5, 5_000_000, 86] {
+    forge(leaf_page, :stories, story_word(1, StoryWord.all[at]), value)
+  }
+
+  forge(leaf_page, :stories, story_count, 2)
+  forge(top_page, :stories, leaf_link(:count), 2)
+  forge(header, :header, visible_link(:count), 5)
   expect store.check("db") fails Disagreement { number: 5 }
 }
 
 test "a wrong page of hidden stories is found, and queries for the others still work" {
   start_with_one_hidden()
-  forge(hidden_page, :stories, 4, 100)  // story 5's score
+  forge(hidden_page, :stories, story_word(0, :score), 100)
   expect store.check("db") fails Damaged { page: hidden_page, problem: :mismatched }
   expect store.top("db", Window {}, 5, :hidden) fails Damaged { page: hidden_page, .. }
   expect store.top("db", Window {}, 5).stories.size == 4
@@ -114,8 +149,8 @@ test "a wrong page of hidden stories is found, and queries for the others still 
 
 test "a dropped story is found" {
   start()
-  forge(index_page, :index, 12, 6)  // a sixth entry's number
-  forge(index_page, :index, 1, 6)   // the count of entries
+  forge(index_page, :index, entry_number(5), 6)
+  forge(index_page, :index, entry_count, 6)
   expect store.check("db") fails Disagreement { number: 6 }
   expect store.look_up("db", 6) fails Disagreement { number: 6 }
 }
@@ -123,15 +158,15 @@ test "a dropped story is found" {
 test "a page that nothing leads to is found" {
   start()
   Fs.files["db/pages"].extend(page.seal(4, :stories, []))
-  forge(header, :header, 1, 5)  // the count of pages
+  forge(header, :header, page_count, 5)
   expect store.check("db") fails Damaged { page: 4, problem: :leaked }
 }
 
 test "a file that's cut short is found, even if it only lost a spare page" {
   start()
   Fs.files["db/pages"].extend(page.seal(4, :spare_list, [0, 1, 5]) + page.seal(5, :stories, []))
-  forge(header, :header, 1, 6)  // the count of pages
-  forge(header, :header, 2, 4)  // the list of spare pages
+  forge(header, :header, page_count, 6)
+  forge(header, :header, spare_list, 4)
   expect store.check("db").spare_pages == 2
 
   Fs.files["db/pages"].truncate(5 * page.size)

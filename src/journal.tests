@@ -212,7 +212,8 @@ test "however a header is damaged, a journal isn't used with another store or co
       put_page(edit file, 0, harm.applied(edit rng, restored.images[0], restored.images[0]))
       expect is_accepted(changed, changed.journal, file) == is_right_file
 
-      // With no top pages to go by, the header's kind and number have to be legible.
+      // With no top pages to go by, the header's kind and number have to be legible. They follow
+      // its 4 bytes of checksum.
       if file[4..16] == restored.images[0][4..16] {
         expect is_accepted(changed, changed.base_only_journal(), file) == is_right_file
       }
